@@ -1,0 +1,161 @@
+// Holds each request from when it's received until it's reported, and keeps the totals.
+import maps
+import ./ids { StreamId, ViewerId }
+import ./pending { Ending, Pending, Report }
+
+// A repeat is an ask from a viewer who was already waiting. It isn't counted in `received`.
+pub data Totals { received: Size = 0, answered: Size = 0, dropped: Size = 0, repeats: Size = 0 }
+
+pub type Waitlist {
+  pub readonly streams: Map<StreamId, Map<ViewerId, Pending>> = Map(),
+  pub readonly totals: Totals = Totals {},
+}
+  claim maps.sum(@streams, viewers => viewers.size)
+    == @totals.received - @totals.answered - @totals.dropped
+
+  // A stream is listed only while someone waits on it.
+  claim every _, viewers in @streams { viewers.size > 0 }
+
+// When the viewer began to wait on the stream, or none if it isn't waiting.
+pub spec fn Waitlist.since(self, stream: StreamId, viewer: ViewerId) -> MonotonicTime? {
+  if @streams.get(stream) is some(viewers) and viewers.get(viewer) is some(request) {
+    request.asked_at
+  } else {
+    none
+  }
+}
+
+pub spec fn times_reported(reports: [Report], stream: StreamId, viewer: ViewerId) -> Int {
+  reports.count(report => report.stream == stream and report.viewer == viewer)
+}
+
+// The reports account for the change from `before` to `after`. Each request that stopped waiting
+// is reported once, and nothing else is reported.
+pub spec fn reports_each_once(before: Waitlist, after: Waitlist, reports: [Report]) -> Bool {
+  every stream: StreamId, viewer: ViewerId {
+    times_reported(reports, stream, viewer)
+      == if before.since(stream, viewer) is not none and after.since(stream, viewer) is none {
+        1
+      } else {
+        0
+      }
+  }
+}
+
+// Each report has this ending, and says how long its viewer had waited by `now`.
+pub spec fn Waitlist.ended_as(self, reports: [Report], ending: Ending, now: MonotonicTime) -> Bool {
+  every report in reports {
+    report.ending == ending
+      and @since(report.stream, report.viewer) is some(began)
+      and report.waited == now - began
+  }
+}
+
+pub fn Waitlist.new() -> Waitlist { Waitlist {} }
+
+pub fn Waitlist.waiting_on(self, stream: StreamId) -> Size {
+  if @streams.get(stream) is some(viewers) { viewers.size } else { 0 }
+}
+
+// Counts the viewers who are waiting, once for each stream that they wait on.
+pub fn Waitlist.waiting(self) -> Size {
+  claim result == @totals.received - @totals.answered - @totals.dropped
+
+  Size(maps.sum(@streams, viewers => viewers.size))
+}
+
+pub fn Waitlist.add(edit self, stream: StreamId, viewer: ViewerId, now: MonotonicTime) {
+  claim @since(stream, viewer) == ((old self).since(stream, viewer) else now)
+  claim every s: StreamId, v: ViewerId {
+    (s == stream and v == viewer) or @since(s, v) == (old self).since(s, v)
+  }
+
+  claim @totals
+    == if (old self).since(stream, viewer) is none {
+      Totals { ..old @totals, received: old @totals.received + 1 }
+    } else {
+      Totals { ..old @totals, repeats: old @totals.repeats + 1 }
+    }
+
+  if not @streams.has(stream) { insert_new(edit @streams, stream, Map()) }
+  edit viewers = @streams[stream]
+  if edit viewers.get(viewer) is some(request) {
+    request.repeat()
+    @totals.repeats += 1
+    return
+  }
+
+  insert_new(edit viewers, viewer, Pending(now))
+  @totals.received += 1
+}
+
+// Ends every request on the stream as answered.
+pub fn Waitlist.answer(edit self, stream: StreamId, now: MonotonicTime) -> List<Report> {
+  claim every s: StreamId, v: ViewerId {
+    @since(s, v) == if s == stream { none } else { (old self).since(s, v) }
+  }
+
+  claim reports_each_once(old self, self, result)
+  claim (old self).ended_as(result, :answered, now)
+  claim @totals == Totals { ..old @totals, answered: old @totals.answered + result.size }
+
+  viewers = @streams.swap_remove(stream) else return []
+  @totals.answered += viewers.size
+  finish_all(stream, viewers, :answered, now)
+}
+
+// Ends every request that's left as carried.
+pub fn Waitlist.close(take self, now: MonotonicTime) -> List<Report> {
+  claim every s: StreamId, v: ViewerId {
+    times_reported(result, s, v) == if (old self).since(s, v) is none { 0 } else { 1 }
+  }
+
+  claim (old self).ended_as(result, :carried, now)
+
+  var reports = List<Report>()
+  Waitlist { streams, .. } = take self
+  for done, (stream, viewers) in take streams.into_list() {
+    invariant every s: StreamId, v: ViewerId {
+      is_done = (old @streams).position(s) is some(position) and position < done
+      times_reported(reports, s, v)
+        == if is_done and (old self).since(s, v) is not none { 1 } else { 0 }
+    }
+
+    reports.append(finish_all(stream, viewers, :carried, now))
+  }
+
+  reports
+}
+
+fn finish_all(
+  stream: StreamId,
+  take viewers: Map<ViewerId, Pending>,
+  ending: Ending,
+  now: MonotonicTime,
+) -> List<Report> {
+  claim result.size == old viewers.size
+  claim every s: StreamId, v: ViewerId {
+    times_reported(result, s, v) == if s == stream and (old viewers).has(v) { 1 } else { 0 }
+  }
+
+  claim every report in result {
+    report.stream == stream
+      and report.ending == ending
+      and (old viewers).get(report.viewer) is some(request)
+      and report.waited == now - request.asked_at
+  }
+
+  var reports = List<Report>()
+  for (viewer, request) in take viewers.into_list() {
+    reports.push(request.finish(stream, viewer, ending, now))
+  }
+
+  reports
+}
+
+// `map[key] = value` could overwrite a token, so it isn't allowed for these maps.
+fn insert_new<K: Key, V: Any>(edit map: Map<K, V>, take key: K, take value: V) {
+  proved require not map.has(key)
+
+  if take map.put(key, value) is some(_replaced) { panic("the key is new") }
+}
