@@ -2,6 +2,7 @@
 import maps
 import ./ids { StreamId, ViewerId }
 import ./pending { Ending, Pending, Report }
+import ./viewer_index { ViewerIndex }
 
 // A repeat is an ask from a viewer who was already waiting. It isn't counted in `received`.
 pub data Totals { received: Size = 0, answered: Size = 0, dropped: Size = 0, repeats: Size = 0 }
@@ -9,12 +10,19 @@ pub data Totals { received: Size = 0, answered: Size = 0, dropped: Size = 0, rep
 pub type Waitlist {
   pub readonly streams: Map<StreamId, Map<ViewerId, Pending>> = Map(),
   pub readonly totals: Totals = Totals {},
+  // The streams that each viewer waits on, so that a departure needn't search them all.
+  by_viewer: ViewerIndex = ViewerIndex(),
 }
   claim maps.sum(@streams, viewers => viewers.size)
     == @totals.received - @totals.answered - @totals.dropped
 
   // A stream is listed only while someone waits on it.
   claim every _, viewers in @streams { viewers.size > 0 }
+
+  claim every stream: StreamId, viewer: ViewerId {
+    @by_viewer.has(viewer, stream)
+      == (@streams.get(stream) is some(viewers) and viewers.has(viewer))
+  }
 
 // When the viewer began to wait on the stream, or none if it isn't waiting.
 pub spec fn Waitlist.since(self, stream: StreamId, viewer: ViewerId) -> MonotonicTime? {
@@ -86,6 +94,7 @@ pub fn Waitlist.add(edit self, stream: StreamId, viewer: ViewerId, now: Monotoni
   }
 
   insert_new(edit viewers, viewer, Pending(now))
+  @by_viewer.add(viewer, stream)
   @totals.received += 1
 }
 
@@ -100,8 +109,58 @@ pub fn Waitlist.answer(edit self, stream: StreamId, now: MonotonicTime) -> List<
   claim @totals == Totals { ..old @totals, answered: old @totals.answered + result.size }
 
   viewers = @streams.swap_remove(stream) else return []
+  @by_viewer.remove_all(viewers.keys(), stream)
   @totals.answered += viewers.size
   finish_all(stream, viewers, :answered, now)
+}
+
+// Ends every request of the viewer's as dropped.
+pub fn Waitlist.drop_viewer(edit self, viewer: ViewerId, now: MonotonicTime) -> List<Report> {
+  claim every s: StreamId, v: ViewerId {
+    @since(s, v) == if v == viewer { none } else { (old self).since(s, v) }
+  }
+
+  claim reports_each_once(old self, self, result)
+  claim (old self).ended_as(result, :dropped, now)
+  claim @totals == Totals { ..old @totals, dropped: old @totals.dropped + result.size }
+
+  var reports = List<Report>()
+  streams = @by_viewer.streams_of(viewer)
+  for done, stream in streams {
+    invariant every s: StreamId, v: ViewerId {
+      @since(s, v)
+        == if v == viewer and streams[..done].has(s) { none } else { (old self).since(s, v) }
+    }
+
+    invariant reports_each_once(old self, self, reports)
+    invariant (old self).ended_as(reports, :dropped, now)
+
+    reports.push(@drop_one(stream, viewer, now))
+  }
+
+  reports
+}
+
+fn Waitlist.drop_one(edit self, stream: StreamId, viewer: ViewerId, now: MonotonicTime) -> Report {
+  proved require @since(stream, viewer) is not none
+  claim every s: StreamId, v: ViewerId {
+    @since(s, v) == if s == stream and v == viewer { none } else { (old self).since(s, v) }
+  }
+
+  claim result.stream == stream
+    and result.viewer == viewer
+    and (old self).ended_as([result], :dropped, now)
+  claim @totals == Totals { ..old @totals, dropped: old @totals.dropped + 1 }
+
+  request = @streams[stream].swap_remove(viewer) else panic("the viewer is waiting")
+  if @streams[stream].is_empty() {
+    nobody = @streams.swap_remove(stream) else panic("the stream is listed")
+    nobody.drop_empty()
+  }
+
+  @by_viewer.remove(viewer, stream)
+  @totals.dropped += 1
+  request.finish(stream, viewer, :dropped, now)
 }
 
 // Ends every request that's left as carried.
