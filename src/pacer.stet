@@ -22,6 +22,9 @@ pub type Pacer {
 }
   claim is_spaced(@history, @interval)
 
+  // Each open interval began with a request.
+  claim every stream, began in @open { @history.has(Sent { stream, at: began }) }
+
   // A stream is only forgotten once its last request is a whole interval old.
   claim every sent in @history {
     if @open.get(sent.stream) is some(began) {

@@ -1,0 +1,156 @@
+// The library's entry point. A forwarder tells a Throttler of each keyframe request, each keyframe
+// and each viewer that leaves, and the Throttler says when to send a request upstream.
+//
+// It reads no clock and sends nothing itself. Each call takes the current time, which must never be
+// earlier than in the call before. In claims, `s` is any stream and `v` is any viewer.
+import maps
+import ./ids { StreamId, ViewerId }
+import ./pacer { Interval, Pacer, Sent }
+import ./pending { Report }
+import ./waitlist { Totals, Waitlist, reports_each_once, times_reported }
+
+// It holds the waiting requests' tokens, so it can't be discarded. End it with `close`.
+pub type Throttler { pacer: Pacer, waitlist: Waitlist }
+  // Whoever waits has an interval open, at whose end `tick` will ask again.
+  claim every stream, _ in @waitlist.streams { @pacer.open.has(stream) }
+
+  claim every method { @pacer.interval == old @pacer.interval }
+
+pub type Verdict =
+  | send_upstream  // Send a request for this stream now.
+  | held           // One was sent recently, so send nothing.
+
+// What a closed throttler leaves to whoever takes over from it.
+pub data Handover {
+  // The requests that were still waiting. Each rides on its stream's next upstream request.
+  carried: List<Report>,
+  // When each stream with an open interval was last asked for. That includes every carried
+  // request's stream, whose next upstream request is due one interval later.
+  last_sent: Map<StreamId, MonotonicTime>,
+}
+
+pub fn Throttler.new(interval: Interval) -> Throttler {
+  claim result.pacer.interval == interval and result.pacer.history == []
+
+  Throttler { pacer: Pacer(interval), waitlist: Waitlist() }
+}
+
+// A viewer asks for a keyframe. It waits from now on, whatever the verdict.
+pub fn Throttler.request(
+  edit self,
+  stream: StreamId,
+  viewer: ViewerId,
+  now: MonotonicTime,
+) -> Verdict {
+  require now >= @now()
+  claim (result == :held) == (old @pacer.open).has(stream)
+  claim @pacer.history == match result {
+    :send_upstream => old @pacer.history + [Sent { stream, at: now }]
+    :held => old @pacer.history
+  }
+
+  claim @waitlist.since(stream, viewer) == ((old @waitlist).since(stream, viewer) else now)
+  claim every s: StreamId, v: ViewerId {
+    (s == stream and v == viewer) or @waitlist.since(s, v) == (old @waitlist).since(s, v)
+  }
+
+  @pacer.advance(now)
+  @waitlist.add(stream, viewer, now)
+  if @pacer.try_send(stream) { :send_upstream } else { :held }
+}
+
+// A keyframe answers everyone who is waiting on its stream. It doesn't shorten the interval.
+pub fn Throttler.keyframe(edit self, stream: StreamId, now: MonotonicTime) -> List<Report> {
+  require now >= @now()
+  claim every s: StreamId, v: ViewerId {
+    @waitlist.since(s, v) == if s == stream { none } else { (old @waitlist).since(s, v) }
+  }
+
+  claim reports_each_once(old @waitlist, @waitlist, result)
+  claim (old @waitlist).ended_as(result, :answered, now)
+  claim @pacer.history == old @pacer.history
+
+  @pacer.advance(now)
+  @waitlist.answer(stream, now)
+}
+
+// A viewer leaves, which drops its requests on every stream.
+pub fn Throttler.leave(edit self, viewer: ViewerId, now: MonotonicTime) -> List<Report> {
+  require now >= @now()
+  claim every s: StreamId, v: ViewerId {
+    @waitlist.since(s, v) == if v == viewer { none } else { (old @waitlist).since(s, v) }
+  }
+
+  claim reports_each_once(old @waitlist, @waitlist, result)
+  claim (old @waitlist).ended_as(result, :dropped, now)
+  claim @pacer.history == old @pacer.history
+
+  @pacer.advance(now)
+  @waitlist.drop_viewer(viewer, now)
+}
+
+// When `tick` should next be called, or none if there's no need. Any other call may change it.
+pub fn Throttler.next_tick(self) -> MonotonicTime? {
+  claim (result is none) == @pacer.open.is_empty()
+  claim if result is some(due) {
+    every _, began in @pacer.open { due <= began + @pacer.interval }
+  }
+
+  @pacer.next_end()
+}
+
+// Closes the intervals that have ended, and returns the streams that someone still waits on. Send a
+// request upstream for each of them now. If the call is late, their new intervals still start now.
+pub fn Throttler.tick(edit self, now: MonotonicTime) -> List<StreamId> {
+  require now >= @now()
+  claim @pacer.history == old @pacer.history + result.map(stream => Sent { stream, at: now })
+  claim identical(@waitlist, old @waitlist)
+
+  // Nobody waits unheard, and no sender is bothered for nobody.
+  claim every stream, _ in @waitlist.streams {
+    @pacer.history.any(sent => sent.stream == stream and now - sent.at < @pacer.interval)
+  }
+
+  claim every stream in result { @waiting_on(stream) > 0 }
+
+  // No interval that has ended is left open, to hold back a later request.
+  claim every _, began in @pacer.open { now - began < @pacer.interval }
+
+  @pacer.advance(now)
+  var resend = List<StreamId>()
+  while @pacer.close_ended() is some(stream) {
+    if @waitlist.waiting_on(stream) > 0 and @pacer.try_send(stream) { resend.push(stream) }
+  }
+
+  resend
+}
+
+// Ends the throttler, and reports each request that's still waiting as carried.
+pub fn Throttler.close(take self, now: MonotonicTime) -> Handover {
+  require now >= @now()
+  claim every s: StreamId, v: ViewerId {
+    times_reported(result.carried, s, v) == if (old @waitlist).since(s, v) is none { 0 } else { 1 }
+  }
+
+  claim (old @waitlist).ended_as(result.carried, :carried, now)
+  claim every report in result.carried { result.last_sent.has(report.stream) }
+  claim result.last_sent == old @pacer.open
+
+  Throttler { pacer, waitlist } = take self
+  Handover { carried: waitlist.close(now), last_sent: pacer.open }
+}
+
+// The time of the latest call.
+pub fn Throttler.now(self) -> MonotonicTime { @pacer.now }
+
+pub fn Throttler.totals(self) -> Totals { @waitlist.totals }
+
+// Counts the viewers who are waiting, once for each stream that they wait on.
+pub fn Throttler.waiting(self) -> Size {
+  claim result == maps.sum(@waitlist.streams, viewers => viewers.size)
+  claim result == @totals().received - @totals().answered - @totals().dropped
+
+  @waitlist.waiting()
+}
+
+pub fn Throttler.waiting_on(self, stream: StreamId) -> Size { @waitlist.waiting_on(stream) }

@@ -1,0 +1,85 @@
+import ./fixtures { ann, at, bob, camera, report, screen }
+
+test "many viewers' requests go upstream as one, and one keyframe answers them all" {
+  var throttler = Throttler(100ms)
+  for n in 0..500 {
+    expect throttler.request(camera, ViewerId("{n}"), at(0))
+      == if n == 0 { :send_upstream } else { :held }
+  }
+
+  expect throttler.request(screen, ann, at(10)) == :send_upstream
+  expect throttler.waiting() == 501 and throttler.waiting_on(camera) == 500
+  expect throttler.keyframe(camera, at(40)).size == 500
+  expect throttler.totals() == Totals { received: 501, answered: 500 }
+  expect throttler.close(at(50)).carried == [report(screen, ann, :carried, 40ms)]
+}
+
+test "a request is sent again in each interval until it's answered" {
+  var throttler = Throttler(100ms)
+  expect throttler.next_tick() is none
+  expect throttler.request(camera, ann, at(0)) == :send_upstream
+  expect throttler.next_tick() == at(100)
+  expect throttler.tick(at(100) - 1us) == []
+  expect throttler.tick(at(100)) == [camera]
+  expect throttler.tick(at(200)) == [camera]
+  expect throttler.keyframe(camera, at(250)) == [report(camera, ann, :answered, 250ms)]
+  expect throttler.tick(at(300)) == []
+  expect throttler.next_tick() is none
+  expect throttler.close(at(300)).carried == []
+}
+
+test "a request just after a keyframe is held, and goes upstream when the interval ends" {
+  var throttler = Throttler(100ms)
+  expect throttler.request(camera, ann, at(0)) == :send_upstream
+  expect throttler.keyframe(camera, at(20)).size == 1
+  expect throttler.request(camera, bob, at(30)) == :held
+  expect throttler.tick(at(100)) == [camera]
+  expect throttler.close(at(100)).carried == [report(camera, bob, :carried, 70ms)]
+}
+
+test "a held request outlives the viewer whose request went upstream" {
+  var throttler = Throttler(100ms)
+  expect throttler.request(camera, ann, at(0)) == :send_upstream
+  expect throttler.request(camera, bob, at(10)) == :held
+  expect throttler.leave(ann, at(20)) == [report(camera, ann, :dropped, 20ms)]
+  expect throttler.tick(at(100)) == [camera]
+  expect throttler.close(at(100)).carried == [report(camera, bob, :carried, 90ms)]
+}
+
+test "leaving and coming back doesn't get around the interval" {
+  var throttler = Throttler(100ms)
+  expect throttler.request(camera, ann, at(0)) == :send_upstream
+  expect throttler.leave(ann, at(1)).size == 1
+  expect throttler.request(camera, ann, at(2)) == :held
+  expect throttler.close(at(3)).carried == [report(camera, ann, :carried, 1ms)]
+}
+
+test "a late tick sends one request, and the next interval starts then" {
+  var throttler = Throttler(100ms)
+  expect throttler.request(camera, ann, at(0)) == :send_upstream
+  expect throttler.tick(at(950)) == [camera]
+  expect throttler.tick(at(1000)) == []
+  expect throttler.next_tick() == at(1050)
+  expect throttler.close(at(1000)).carried.size == 1
+}
+
+test "a request that beats an overdue tick goes upstream in that tick" {
+  var throttler = Throttler(100ms)
+  expect throttler.request(camera, ann, at(0)) == :send_upstream
+  expect throttler.keyframe(camera, at(20)).size == 1
+  expect throttler.request(camera, bob, at(150)) == :held
+  expect throttler.next_tick() == at(100)
+  expect throttler.tick(at(150)) == [camera]
+  expect throttler.close(at(150)).carried.size == 1
+}
+
+test "closing hands over the waiting requests, and the intervals that are still open" {
+  var throttler = Throttler(100ms)
+  expect throttler.request(camera, ann, at(0)) == :send_upstream
+  expect throttler.request(screen, bob, at(10)) == :send_upstream
+  expect throttler.keyframe(screen, at(20)).size == 1
+  expect throttler.close(at(30)) == Handover {
+    carried: [report(camera, ann, :carried, 30ms)],
+    last_sent: Map.of_pairs([(camera, at(0)), (screen, at(10))]),
+  }
+}
