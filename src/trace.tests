@@ -1,0 +1,41 @@
+import ./fixtures { ann, camera }
+
+test parse_line {
+  "0 request camera ann"      => Entry { at: 0, event: :request(camera, ann) }
+  " 12\tkeyframe   camera "   => Entry { at: 12, event: :keyframe(camera) }
+  "100000000000000 leave ann" => Entry { at: max_ms, event: :leave(ann) }
+  "7 leave Zoë#2"             => Entry { at: 7, event: :leave(ViewerId("Zoë#2")) }
+  ""                          => none
+  " \t"                       => none
+  "  # 5 leave ann"           => none
+}
+
+test "a time is whole milliseconds within the clock's range" {
+  time = each("-1", "+1", "1.5", "5ms", "100000000000001", "99999999999999999999999", "leave")
+  expect parse_line("{time} leave ann") fails :bad_time
+}
+
+test "an event has exactly its own words" {
+  event = each(
+    "",
+    "request camera",
+    "request a b c",
+    "keyframe",
+    "keyframe a b",
+    "leave",
+    "leave a b",
+    "join ann",
+  )
+  expect parse_line("5 {event}") fails :bad_event
+}
+
+test "a name has to be printable text" {
+  expect parse_line(concat(["5 leave ", [0xff]])) fails :not_utf8
+  expect parse_line(concat(["5 leave ", [0x1b], "[2J"])) fails :unprintable
+}
+
+test "a damaged line is read or refused, without a panic" (position: u8, byte: u8) {
+  var line = copy "120 request camera ann".bytes
+  line[Int(position) % line.size] = byte
+  _ = parse_line(line) catch _ { none }
+}
