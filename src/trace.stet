@@ -13,6 +13,7 @@ pub table Problem | message: LogLine {
   unprintable     | "a name has a control character in it"
   bad_time        | "expected a time in whole milliseconds, from 0 to 10^14"
   bad_event       | "expected `request STREAM VIEWER`, `keyframe STREAM` or `leave VIEWER` after the time"
+  out_of_order    | "the time is earlier than the one before it"
 }
 
 // Returns none for a blank line or a comment.
