@@ -17,7 +17,7 @@ pub fn Replay.new(interval_ms: IntervalMs) -> Replay {
   Replay { throttler: Throttler(interval), interval }
 }
 
-pub fn Replay.play<E>(edit self, entry: Entry, print: fn(Str) fails E) {
+pub fn Replay.play(edit self, entry: Entry, print: fn(Str)) {
   now = origin + entry.at * 1ms
   if now < @throttler.now() { fail Problem.out_of_order }
 
@@ -37,18 +37,19 @@ pub fn Replay.play<E>(edit self, entry: Entry, print: fn(Str) fails E) {
 }
 
 // Ends the replay at the time of its last event, and prints who was still waiting, and the totals.
-pub fn Replay.finish<E>(take self, print: fn(Str) fails E) {
+pub fn Replay.finish(take self, print: fn(Str)) {
   Replay { throttler, interval, upstream_count } = take self
   now = throttler.now()
   totals = throttler.totals()
   handover = throttler.close(now)
   for report in longest_wait_first(handover.carried) {
     due = handover.last_sent[report.stream] + interval
-    print("{describe(report, now)}, rides upstream at {trace_time(due)}\n")
+    print("{describe(report, now)}, rides upstream at {trace_time(due)}")
   }
 
-  print("total: {totals.received} received, {totals.answered} answered, {totals.dropped} dropped, ")
-  print("{handover.carried.size} carried, {totals.repeats} repeated, {upstream_count} upstream\n")
+  endings = "{totals.answered} answered, {totals.dropped} dropped, {handover.carried.size} carried"
+  traffic = "{totals.repeats} repeated, {upstream_count} upstream"
+  print("total: {totals.received} received, {endings}, {traffic}")
 }
 
 // Ends a replay that can't go on. How its waiting requests would have ended is unknown.
@@ -58,18 +59,13 @@ pub fn Replay.abandon(take self) {
   _ = throttler.close(now)
 }
 
-fn Replay.send_upstream<E>(
-  edit self,
-  stream: StreamId,
-  now: MonotonicTime,
-  print: fn(Str) fails E,
-) {
+fn Replay.send_upstream(edit self, stream: StreamId, now: MonotonicTime, print: fn(Str)) {
   @upstream_count += 1
-  print("{trace_time(now)} upstream {stream}\n")
+  print("{trace_time(now)} upstream {stream}")
 }
 
-fn print_reports<E>(take reports: List<Report>, now: MonotonicTime, print: fn(Str) fails E) {
-  for report in longest_wait_first(reports) { print("{describe(report, now)}\n") }
+fn print_reports(take reports: List<Report>, now: MonotonicTime, print: fn(Str)) {
+  for report in longest_wait_first(reports) { print(describe(report, now)) }
 }
 
 fn longest_wait_first(take reports: List<Report>) -> List<Report> {

@@ -1,15 +1,15 @@
 fn replayed(interval_ms: IntervalMs, lines: [Str]) -> List<Text> {
   entries = lines.filter_map(line => trace.parse_line(line))
-  var replay = Replay(interval_ms), output = ""
+  var replay = Replay(interval_ms), output = List<Text>()
   for entry in entries {
-    replay.play(entry, text => output.add(text)) catch problem {
+    replay.play(entry, line => output.push(line)) catch problem {
       replay.abandon()
       fail problem
     }
   }
 
-  replay.finish(text => output.add(text))
-  output.lines().map(line => copy line)
+  replay.finish(line => output.push(line))
+  output
 }
 
 test "each request gets one line, with its ending and its wait" {
