@@ -65,3 +65,102 @@ expect replayed(100, [])
   == ["total: 0 received, 0 answered, 0 dropped, 0 carried, 0 repeated, 0 upstream"]
 
 expect replayed(100, ["5 leave ann", "4 leave ann"]) fails :out_of_order
+
+// A plain model of the spec, which visits every millisecond and shares no code with the program.
+
+type Stream = a | b | c
+type Viewer = ann | bob | cy
+type Action = request(Stream, Viewer) | keyframe(Stream) | leave(Viewer)
+type Gap = Int where 0 <= it <= 6
+type ShortInterval = Int where 1 <= it <= 9
+
+data Waiter { stream: Stream, viewer: Viewer, since: Int, asks: Int }
+
+data Model {
+  interval: Int,
+  now: Int = 0,
+  waiters: List<Waiter> = [],
+  sent: List<(Stream, Int)> = [],
+  received: Int = 0,
+  repeated: Int = 0,
+  lines: List<Text> = [],
+}
+
+fn Model.last_sent(self, stream: Stream) -> Int? {
+  (try @sent.last_where(sent => sent.0 == stream)).1
+}
+
+fn Model.send_what_is_allowed(edit self) {
+  // Ties go to the stream that was asked for longest ago.
+  for stream in Stream.all.sorted_by(
+    each_stream => @sent.find_last_where(sent => sent.0 == each_stream) else -1
+  ) {
+    is_too_soon = @last_sent(stream) is some(last) and @now - last < @interval
+    if @waiters.any(waiter => waiter.stream == stream) and not is_too_soon {
+      @sent.push((stream, @now))
+      @lines.push("{@now} upstream {stream.name}")
+    }
+  }
+}
+
+fn Model.end(edit self, ending: Str, ends: fn(Waiter) -> Bool) {
+  ended = @waiters.filter(waiter => ends(waiter))
+  @waiters.retain(waiter => not ends(waiter))
+  for waiter in ended.sorted_by(it => (it.since, it.stream.name, it.viewer.name)) {
+    var line = "{@now} {ending} {waiter.stream.name} {waiter.viewer.name}"
+    line += ", waited {@now - waiter.since} ms"
+    if waiter.asks > 1 { line += ", asked {waiter.asks} times" }
+    if ending == "carried" {
+      last = @last_sent(waiter.stream) else panic("a waiter's stream has been asked for")
+      line += ", rides upstream at {last + @interval}"
+    }
+
+    @lines.push(line)
+  }
+}
+
+fn Model.step(edit self, gap: Gap, action: Action) {
+  for _ in 0..gap {
+    @now += 1
+    @send_what_is_allowed()
+  }
+
+  match action {
+    :request(stream, viewer) => {
+      if @waiters.find_where(it => it.stream == stream and it.viewer == viewer) is some(found) {
+        @waiters[found].asks += 1
+        @repeated += 1
+      } else {
+        @waiters.push(Waiter { stream, viewer, since: @now, asks: 1 })
+        @received += 1
+      }
+    }
+    :keyframe(stream) => @end("answered", waiter => waiter.stream == stream)
+    :leave(viewer) => @end("dropped", waiter => waiter.viewer == viewer)
+  }
+
+  @send_what_is_allowed()
+}
+
+fn Model.finish(edit self) {
+  @end("carried", _ => true)
+  endings = ["answered", "dropped", "carried"]
+    .map(word => "{@lines.count(line => line.contains(word))} {word}")
+    .join(", ")
+  @lines.push("total: {@received} received, {endings}, {@repeated} repeated, {@sent.size} upstream")
+}
+
+test "the whole report matches the model's" (interval: ShortInterval, steps: List<(Gap, Action)>) {
+  var model = Model { interval }, lines = List<Text>()
+  for (gap, action) in steps {
+    model.step(gap, action)
+    lines.push(match action {
+      :request(stream, viewer) => "{model.now} request {stream.name} {viewer.name}"
+      :keyframe(stream) => "{model.now} keyframe {stream.name}"
+      :leave(viewer) => "{model.now} leave {viewer.name}"
+    })
+  }
+
+  model.finish()
+  expect replayed(interval, lines.map(line => line[..])) == model.lines
+}

@@ -1,3 +1,5 @@
+import sim
+import tasks
 import ./fixtures { ann, at, bob, camera, report, screen }
 
 test "many viewers' requests go upstream as one, and one keyframe answers them all" {
@@ -82,4 +84,55 @@ test "closing hands over the waiting requests, and the intervals that are still 
     carried: [report(camera, ann, :carried, 30ms)],
     last_sent: Map.of_pairs([(camera, at(0)), (screen, at(10))]),
   }
+}
+
+test "a time that runs backward is the caller's bug" {
+  sim.allow_panics(1)
+  expect tasks.isolated(() => {
+    var throttler = Throttler(100ms)
+    _ = throttler.tick(at(10))
+    _ = throttler.tick(at(9))
+    throttler.close(at(10)).carried.size
+  }) fails
+}
+
+type Few = Int where 0 <= it <= 2
+type Gap = Int where 0 <= it <= 6
+type Call = request(Few, Few) | keyframe(Few) | leave(Few) | tick
+
+// The replay always ticks on time, so this covers a forwarder that ticks early, late or never.
+test "the rules hold whenever tick is called" (steps: List<(Gap, Call)>) {
+  var throttler = Throttler(5ms), ms = 0, reported = 0
+  var last_sent = Map<StreamId, Int>(), waiting = Set<(StreamId, ViewerId)>()
+  for (gap, call) in steps {
+    ms += gap
+    var sent = List<StreamId>(), reports = List<Report>()
+    match call {
+      :request(s, v) => {
+        (stream, viewer) = (StreamId("{s}"), ViewerId("{v}"))
+        waiting.add((stream, viewer))
+        if throttler.request(stream, viewer, at(ms)) == :send_upstream { sent.push(stream) }
+      }
+      :keyframe(s) => reports = throttler.keyframe(StreamId("{s}"), at(ms))
+      :leave(v) => reports = throttler.leave(ViewerId("{v}"), at(ms))
+      :tick => sent = throttler.tick(at(ms))
+    }
+
+    for stream in sent {
+      if last_sent.put(stream, ms) is some(before) { expect ms - before >= 5 }
+    }
+
+    for ended in reports { expect waiting.swap_remove((ended.stream, ended.viewer)) }
+    if call == :tick {
+      expect waiting.all(((stream, _)) => ms - last_sent[stream] < 5)
+    }
+
+    reported += reports.size
+    expect throttler.waiting() == waiting.size
+    expect throttler.totals().received == waiting.size + reported
+  }
+
+  carried = throttler.close(at(ms)).carried
+  expect carried.size == waiting.size
+  expect Set.of(carried.map(ended => (ended.stream, ended.viewer))) == waiting
 }
