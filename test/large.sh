@@ -1,0 +1,27 @@
+#!/bin/sh
+# Runs long traces through the built program, $PROGRAM. If a call's work grew with the number of
+# streams or viewers, these would take many minutes.
+set -eu
+
+expect_totals() {
+  totals=$(tail -n 1 out)
+  [ "$totals" = "total: $1" ] || { echo "expected 'total: $1', but got '$totals'"; exit 1; }
+}
+
+# One stream has 300,000 viewers. They all ask twice, a third leave, and one keyframe comes late.
+awk 'BEGIN {
+  for (ms = 0; ms < 2; ms++) for (v = 0; v < 300000; v++) print ms, "request camera v" v
+  for (v = 0; v < 100000; v++) print 2, "leave v" v
+  print 100050, "keyframe camera"
+}' > wide.trace
+timeout 60 "$PROGRAM" --interval 100 wide.trace > out
+expect_totals "300000 received, 200000 answered, 100000 dropped, 0 carried, 300000 repeated, 1001 upstream"
+
+# 200,000 streams each have a viewer of their own, and one viewer waits on them all. After one
+# resend, half of the streams get a keyframe, and the others' own viewers leave.
+awk 'BEGIN {
+  for (s = 0; s < 200000; s++) { print 0, "request s" s, "v" s; print 0, "request s" s, "recorder" }
+  for (s = 0; s < 200000; s++) print 150, (s % 2 ? "keyframe s" s : "leave v" s)
+}' > many.trace
+timeout 60 "$PROGRAM" --interval 100 many.trace > out
+expect_totals "400000 received, 200000 answered, 100000 dropped, 100000 carried, 0 repeated, 400000 upstream"
