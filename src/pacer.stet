@@ -58,6 +58,11 @@ pub spec fn is_spaced(history: [Sent], interval: Duration) -> Bool {
   }
 }
 
+// How many intervals have ended, and are yet to be closed.
+pub spec fn Pacer.ended_count(self) -> Int {
+  @queue.items().count(sent => @now - sent.at >= @interval)
+}
+
 pub fn Pacer.new(interval: Interval) -> Pacer { Pacer { interval } }
 
 pub fn Pacer.advance(edit self, now: MonotonicTime) {
@@ -70,6 +75,7 @@ pub fn Pacer.advance(edit self, now: MonotonicTime) {
 pub fn Pacer.try_send(edit self, stream: StreamId) -> Bool {
   claim result == not (old @open).has(stream)
   claim @history == if result { old @history + [Sent { stream, at: @now }] } else { old @history }
+  claim @ended_count() == old @ended_count()
 
   if @open.has(stream) { return false }
   @open[stream] = @now
@@ -81,6 +87,7 @@ pub fn Pacer.try_send(edit self, stream: StreamId) -> Bool {
 // Closes the oldest interval if it has ended, and returns its stream.
 pub fn Pacer.close_ended(edit self) -> StreamId? {
   claim (result is none) == every _, began in old @open { @now - began < @interval }
+  claim if result is not none { @ended_count() == old @ended_count() - 1 }
 
   // Adding the interval to a time could clamp, but the difference of two times is exact.
   if @now - (try @queue.first()).at < @interval { return none }

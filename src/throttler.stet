@@ -31,6 +31,7 @@ pub data Handover {
 
 pub fn Throttler.new(interval: Interval) -> Throttler {
   claim result.pacer.interval == interval and result.pacer.history == []
+  claim result.waitlist.streams.is_empty() and result.totals() == Totals {}
 
   Throttler { pacer: Pacer(interval), waitlist: Waitlist() }
 }
@@ -54,6 +55,13 @@ pub fn Throttler.request(
     (s == stream and v == viewer) or @waitlist.since(s, v) == (old @waitlist).since(s, v)
   }
 
+  claim @totals()
+    == if (old @waitlist).since(stream, viewer) is none {
+      Totals { ..old @totals(), received: old @totals().received + 1 }
+    } else {
+      Totals { ..old @totals(), repeats: old @totals().repeats + 1 }
+    }
+
   @pacer.advance(now)
   @waitlist.add(stream, viewer, now)
   if @pacer.try_send(stream) { :send_upstream } else { :held }
@@ -68,6 +76,7 @@ pub fn Throttler.keyframe(edit self, stream: StreamId, now: MonotonicTime) -> Li
 
   claim reports_each_once(old @waitlist, @waitlist, result)
   claim (old @waitlist).ended_as(result, :answered, now)
+  claim @totals() == Totals { ..old @totals(), answered: old @totals().answered + result.size }
   claim @pacer.history == old @pacer.history
 
   @pacer.advance(now)
@@ -83,6 +92,7 @@ pub fn Throttler.leave(edit self, viewer: ViewerId, now: MonotonicTime) -> List<
 
   claim reports_each_once(old @waitlist, @waitlist, result)
   claim (old @waitlist).ended_as(result, :dropped, now)
+  claim @totals() == Totals { ..old @totals(), dropped: old @totals().dropped + result.size }
   claim @pacer.history == old @pacer.history
 
   @pacer.advance(now)
@@ -105,6 +115,7 @@ pub fn Throttler.tick(edit self, now: MonotonicTime) -> List<StreamId> {
   require now >= @now()
   claim @pacer.history == old @pacer.history + result.map(stream => Sent { stream, at: now })
   claim identical(@waitlist, old @waitlist)
+  claim terminates
 
   // Nobody waits unheard, and no sender is bothered for nobody.
   claim every stream, _ in @waitlist.streams {
@@ -119,6 +130,8 @@ pub fn Throttler.tick(edit self, now: MonotonicTime) -> List<StreamId> {
   @pacer.advance(now)
   var resend = List<StreamId>()
   while @pacer.close_ended() is some(stream) {
+    decreases @pacer.ended_count()
+
     if @waitlist.waiting_on(stream) > 0 and @pacer.try_send(stream) { resend.push(stream) }
   }
 
