@@ -20,3 +20,18 @@
 5. Nobody waits unheard. While a viewer waits, its stream is asked for again whenever an interval
    ends, and a stream that nobody waits on is never asked for.
 6. The number of waiting viewers equals the requests received, minus those answered and dropped.
+
+## Other rules
+- An interval starts when a request goes upstream. The next may go exactly one interval later.
+- A keyframe or a departure doesn't shorten an interval, so a request just after one is held.
+- A keyframe answers only the requests that came before it.
+- A late `tick` sends one request for each stream, and doesn't make up for missed intervals.
+- A request that arrives while `tick` is overdue for its stream is held until that `tick`.
+- The throttler never gives up. If a stream is dead, it's asked for until its viewers leave.
+- A keyframe or a departure that nobody was waiting for is ignored. A viewer who left may ask again.
+- A new throttler knows nothing of a closed one's intervals. `close` returns them in `last_sent`.
+- In a replay, an interval that ends at the time of an event ends first. Events with the same time
+  happen in the order of their lines.
+- Requests that end together are printed longest wait first, and then by stream and viewer.
+- Names in a trace are UTF-8 words without control characters, and are compared byte for byte.
+- A bad line stops a replay. What was printed stands, and there are no carried lines or totals.
