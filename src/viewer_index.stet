@@ -42,11 +42,5 @@ pub fn ViewerIndex.remove_all(edit self, viewers: [ViewerId], stream: StreamId) 
     @has(v, s) == ((old self).has(v, s) and not (viewers.has(v) and s == stream))
   }
 
-  for done, viewer in viewers {
-    invariant every v: ViewerId, s: StreamId {
-      @has(v, s) == ((old self).has(v, s) and not (viewers[..done].has(v) and s == stream))
-    }
-
-    @remove(viewer, stream)
-  }
+  for viewer in viewers { @remove(viewer, stream) }
 }
