@@ -27,6 +27,7 @@
 - A keyframe answers only the requests that came before it.
 - A late `tick` sends one request for each stream, and doesn't make up for missed intervals.
 - A request that arrives while `tick` is overdue for its stream is held until that `tick`.
+- `next_tick` gives no time for an interval that would end beyond the clock's range.
 - The throttler never gives up. If a stream is dead, it's asked for until its viewers leave.
 - A keyframe or a departure that nobody was waiting for is ignored. A viewer who left may ask again.
 - A new throttler knows nothing of a closed one's intervals. `close` returns them in `last_sent`.

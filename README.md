@@ -76,7 +76,9 @@ These hold for one throttler, through any sequence of calls that return:
 - A keyframe answers everyone who waits on its stream, and nobody else. A departure drops all of
   that viewer's requests, and no others. Closing reports all the rest as carried.
 - After a `tick`, every stream that has a waiting viewer was asked for less than an interval ago.
-  `tick` never asks for a stream that nobody waits on, and `next_tick` is never too late.
+  `tick` never asks for a stream that nobody waits on.
+- `next_tick` is exactly when the next interval ends. After a `tick` it's later than that `tick`, or
+  none, so a timer that follows it never spins.
 - The number of waiting viewers equals the requests received, minus those answered and dropped.
   NOTES.md says how a repeated ask is counted.
 

@@ -63,6 +63,17 @@ pub spec fn Pacer.ended_count(self) -> Int {
   @queue.items().count(sent => @now - sent.at >= @interval)
 }
 
+// `end` is the first time at which an open interval has ended, or none if none ever will have.
+pub spec fn Pacer.ends_next_at(self, end: MonotonicTime?) -> Bool {
+  if end is some(time) {
+    is_never_late = every _, began in @open { time - began <= @interval }
+    is_never_early = any _, began in @open { time - began == @interval }
+    is_never_late and is_never_early
+  } else {
+    every _, began in @open { MonotonicTime.distant_future() - began < @interval }
+  }
+}
+
 pub fn Pacer.new(interval: Interval) -> Pacer { Pacer { interval } }
 
 pub fn Pacer.advance(edit self, now: MonotonicTime) {
@@ -96,12 +107,13 @@ pub fn Pacer.close_ended(edit self) -> StreamId? {
   oldest.stream
 }
 
-// When the oldest open interval ends.
+// When the oldest open interval ends, or none if there's no such time on the clock.
 pub fn Pacer.next_end(self) -> MonotonicTime? {
-  claim (result is none) == @open.is_empty()
-  claim if result is some(end) {
-    every _, began in @open { end <= began + @interval }
-  }
+  claim @ends_next_at(result)
 
-  (try @queue.first()).at + @interval
+  began = (try @queue.first()).at
+
+  // The sum would clamp to a time at which the interval hasn't ended.
+  if MonotonicTime.distant_future() - began < @interval { return none }
+  began + @interval
 }

@@ -101,10 +101,7 @@ pub fn Throttler.leave(edit self, viewer: ViewerId, now: MonotonicTime) -> List<
 
 // When `tick` should next be called, or none if there's no need. Any other call may change it.
 pub fn Throttler.next_tick(self) -> MonotonicTime? {
-  claim (result is none) == @pacer.open.is_empty()
-  claim if result is some(due) {
-    every _, began in @pacer.open { due <= began + @pacer.interval }
-  }
+  claim @pacer.ends_next_at(result)
 
   @pacer.next_end()
 }
@@ -126,6 +123,9 @@ pub fn Throttler.tick(edit self, now: MonotonicTime) -> List<StreamId> {
 
   // No interval that has ended is left open, to hold back a later request.
   claim every _, began in @pacer.open { now - began < @pacer.interval }
+
+  // A timer that follows `next_tick` never spins.
+  claim if @next_tick() is some(due) { due > now }
 
   @pacer.advance(now)
   var resend = List<StreamId>()

@@ -75,6 +75,16 @@ test "a request that beats an overdue tick goes upstream in that tick" {
   expect throttler.close(at(150)).carried.size == 1
 }
 
+test "no tick is asked for when an interval would end beyond the clock's range" {
+  end = MonotonicTime.distant_future()
+  var throttler = Throttler(100ms)
+  expect throttler.request(camera, ann, end - 100ms) == :send_upstream
+  expect throttler.next_tick() == end
+  expect throttler.tick(end) == [camera]
+  expect throttler.next_tick() is none
+  expect throttler.close(end).carried.size == 1
+}
+
 test "closing hands over the waiting requests, and the intervals that are still open" {
   var throttler = Throttler(100ms)
   expect throttler.request(camera, ann, at(0)) == :send_upstream
