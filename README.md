@@ -79,6 +79,7 @@ These hold for one throttler, through any sequence of calls that return:
   `tick` never asks for a stream that nobody waits on.
 - `next_tick` is exactly when the next interval ends. After a `tick` it's later than that `tick`, or
   none, so a timer that follows it never spins.
+- Every call records its time, which the next call's is checked against. No wait is negative.
 - The number of waiting viewers equals the requests received, minus those answered and dropped.
   NOTES.md says how a repeated ask is counted.
 

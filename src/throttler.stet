@@ -14,7 +14,15 @@ pub type Throttler { pacer: Pacer, waitlist: Waitlist }
   // Whoever waits has an interval open, at whose end `tick` will ask again.
   claim every stream, _ in @waitlist.streams { @pacer.open.has(stream) }
 
+  // Nobody began to wait in the future, so no report has a negative wait.
+  claim every s: StreamId, v: ViewerId {
+    if @waitlist.since(s, v) is some(began) { began <= @pacer.now }
+  }
+
   claim every method { @pacer.interval == old @pacer.interval }
+
+  // No call takes the time backward.
+  claim every method { @pacer.now >= old @pacer.now }
 
 pub type Verdict =
   | send_upstream  // Send a request for this stream now.
@@ -32,6 +40,7 @@ pub data Handover {
 pub fn Throttler.new(interval: Interval) -> Throttler {
   claim result.pacer.interval == interval and result.pacer.history == []
   claim result.waitlist.streams.is_empty() and result.totals() == Totals {}
+  claim result.now() == MonotonicTime.distant_past()
 
   Throttler { pacer: Pacer(interval), waitlist: Waitlist() }
 }
@@ -44,6 +53,7 @@ pub fn Throttler.request(
   now: MonotonicTime,
 ) -> Verdict {
   require now >= @now()
+  claim @now() == now
   claim (result == :held) == (old @pacer.open).has(stream)
   claim @pacer.history == match result {
     :send_upstream => old @pacer.history + [Sent { stream, at: now }]
@@ -70,12 +80,14 @@ pub fn Throttler.request(
 // A keyframe answers everyone who is waiting on its stream. It doesn't shorten the interval.
 pub fn Throttler.keyframe(edit self, stream: StreamId, now: MonotonicTime) -> List<Report> {
   require now >= @now()
+  claim @now() == now
   claim every s: StreamId, v: ViewerId {
     @waitlist.since(s, v) == if s == stream { none } else { (old @waitlist).since(s, v) }
   }
 
   claim reports_each_once(old @waitlist, @waitlist, result)
   claim (old @waitlist).ended_as(result, :answered, now)
+  claim every report in result { report.waited >= 0s }
   claim @totals() == Totals { ..old @totals(), answered: old @totals().answered + result.size }
   claim @pacer.history == old @pacer.history
 
@@ -86,12 +98,14 @@ pub fn Throttler.keyframe(edit self, stream: StreamId, now: MonotonicTime) -> Li
 // A viewer leaves, which drops its requests on every stream.
 pub fn Throttler.leave(edit self, viewer: ViewerId, now: MonotonicTime) -> List<Report> {
   require now >= @now()
+  claim @now() == now
   claim every s: StreamId, v: ViewerId {
     @waitlist.since(s, v) == if v == viewer { none } else { (old @waitlist).since(s, v) }
   }
 
   claim reports_each_once(old @waitlist, @waitlist, result)
   claim (old @waitlist).ended_as(result, :dropped, now)
+  claim every report in result { report.waited >= 0s }
   claim @totals() == Totals { ..old @totals(), dropped: old @totals().dropped + result.size }
   claim @pacer.history == old @pacer.history
 
@@ -110,6 +124,7 @@ pub fn Throttler.next_tick(self) -> MonotonicTime? {
 // request upstream for each of them now. If the call is late, their new intervals still start now.
 pub fn Throttler.tick(edit self, now: MonotonicTime) -> List<StreamId> {
   require now >= @now()
+  claim @now() == now
   claim @pacer.history == old @pacer.history + result.map(stream => Sent { stream, at: now })
   claim identical(@waitlist, old @waitlist)
   claim terminates
@@ -146,7 +161,10 @@ pub fn Throttler.close(take self, now: MonotonicTime) -> Handover {
   }
 
   claim (old @waitlist).ended_as(result.carried, :carried, now)
-  claim every report in result.carried { result.last_sent.has(report.stream) }
+  claim every report in result.carried {
+    report.waited >= 0s and result.last_sent.has(report.stream)
+  }
+
   claim result.last_sent == old @pacer.open
 
   Throttler { pacer, waitlist } = take self

@@ -96,14 +96,34 @@ test "closing hands over the waiting requests, and the intervals that are still 
   }
 }
 
-test "a time that runs backward is the caller's bug" {
+type Method = request | keyframe | leave | tick | close
+
+// Calls each method at its time on a new throttler, and stops at a `close`.
+fn call_in_turn(calls: [(Method, MonotonicTime)]) {
+  var throttler = Throttler(100ms), closing_time = MonotonicTime.distant_future()
+  for (method, now) in calls {
+    match method {
+      :request => _ = throttler.request(camera, ann, now)
+      :keyframe => _ = throttler.keyframe(camera, now)
+      :leave => _ = throttler.leave(ann, now)
+      :tick => _ = throttler.tick(now)
+      :close => {
+        closing_time = now
+        break
+      }
+    }
+  }
+
+  _ = throttler.close(closing_time)
+}
+
+test "any call may repeat the time of any other, but an earlier time is the caller's bug" {
+  first = each(Method.request, :keyframe, :leave, :tick)
+  second = each(Method.all)
+  call_in_turn([(first, at(10)), (second, at(10))])
+
   sim.allow_panics(1)
-  expect tasks.isolated(() => {
-    var throttler = Throttler(100ms)
-    _ = throttler.tick(at(10))
-    _ = throttler.tick(at(9))
-    throttler.close(at(10)).carried.size
-  }) fails
+  expect tasks.isolated(() => call_in_turn([(first, at(10)), (second, at(10) - 1us)])) fails
 }
 
 type Few = Int where 0 <= it <= 2
