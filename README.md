@@ -72,7 +72,8 @@ and lines that begin with `#` are skipped. The times and the interval are whole 
 ## What's proved
 These hold for one throttler, through any sequence of calls that return:
 - It never says to send two requests for the same stream less than one interval apart.
-- A request waits until it's reported, and is reported only once, with the time since its first ask.
+- A request waits until it's reported, and is reported only once, with the time since its first ask
+  and the number of times that its viewer asked again.
 - A keyframe answers everyone who waits on its stream, and nobody else. A departure drops all of
   that viewer's requests, and no others. Closing reports all the rest as carried.
 - After a `tick`, every stream that has a waiting viewer was asked for less than an interval ago.
@@ -86,7 +87,7 @@ These hold for one throttler, through any sequence of calls that return:
 **Checked at run time:** the interval is positive, and no call's time is earlier than the one
 before. Breaking either is a panic.
 
-**Only tested:** the number of repeats in a report, and all of the command, which is reading a
-trace, ticking on time and printing. Its report is compared with a plain model's on generated traces.
+**Only tested:** all of the command, which is reading a trace, ticking on time and printing. Its
+report is compared with a plain model's on generated traces.
 
 Calling `tick` on time, and sending what you're told to when you're told to, is up to you.

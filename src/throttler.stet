@@ -7,7 +7,7 @@ import maps
 import ./ids { StreamId, ViewerId }
 import ./pacer { Interval, Pacer, Sent }
 import ./pending { Report }
-import ./waitlist { Totals, Waitlist, reports_each_once, times_reported }
+import ./waitlist { Totals, Waitlist, after_ask, reports_each_once, times_reported }
 
 // It holds the waiting requests' tokens, so it can't be discarded. End it with `close`.
 pub type Throttler { pacer: Pacer, waitlist: Waitlist }
@@ -16,7 +16,7 @@ pub type Throttler { pacer: Pacer, waitlist: Waitlist }
 
   // Nobody began to wait in the future, so no report has a negative wait.
   claim every s: StreamId, v: ViewerId {
-    if @waitlist.since(s, v) is some(began) { began <= @pacer.now }
+    if @waitlist.wait(s, v) is some(wait) { wait.since <= @pacer.now }
   }
 
   claim every method { @pacer.interval == old @pacer.interval }
@@ -60,13 +60,13 @@ pub fn Throttler.request(
     :held => old @pacer.history
   }
 
-  claim @waitlist.since(stream, viewer) == ((old @waitlist).since(stream, viewer) else now)
+  claim @waitlist.wait(stream, viewer) == after_ask((old @waitlist).wait(stream, viewer), now)
   claim every s: StreamId, v: ViewerId {
-    (s == stream and v == viewer) or @waitlist.since(s, v) == (old @waitlist).since(s, v)
+    (s == stream and v == viewer) or @waitlist.wait(s, v) == (old @waitlist).wait(s, v)
   }
 
   claim @totals()
-    == if (old @waitlist).since(stream, viewer) is none {
+    == if (old @waitlist).wait(stream, viewer) is none {
       Totals { ..old @totals(), received: old @totals().received + 1 }
     } else {
       Totals { ..old @totals(), repeats: old @totals().repeats + 1 }
@@ -82,7 +82,7 @@ pub fn Throttler.keyframe(edit self, stream: StreamId, now: MonotonicTime) -> Li
   require now >= @now()
   claim @now() == now
   claim every s: StreamId, v: ViewerId {
-    @waitlist.since(s, v) == if s == stream { none } else { (old @waitlist).since(s, v) }
+    @waitlist.wait(s, v) == if s == stream { none } else { (old @waitlist).wait(s, v) }
   }
 
   claim reports_each_once(old @waitlist, @waitlist, result)
@@ -100,7 +100,7 @@ pub fn Throttler.leave(edit self, viewer: ViewerId, now: MonotonicTime) -> List<
   require now >= @now()
   claim @now() == now
   claim every s: StreamId, v: ViewerId {
-    @waitlist.since(s, v) == if v == viewer { none } else { (old @waitlist).since(s, v) }
+    @waitlist.wait(s, v) == if v == viewer { none } else { (old @waitlist).wait(s, v) }
   }
 
   claim reports_each_once(old @waitlist, @waitlist, result)
@@ -157,7 +157,7 @@ pub fn Throttler.tick(edit self, now: MonotonicTime) -> List<StreamId> {
 pub fn Throttler.close(take self, now: MonotonicTime) -> Handover {
   require now >= @now()
   claim every s: StreamId, v: ViewerId {
-    times_reported(result.carried, s, v) == if (old @waitlist).since(s, v) is none { 0 } else { 1 }
+    times_reported(result.carried, s, v) == if (old @waitlist).wait(s, v) is none { 0 } else { 1 }
   }
 
   claim (old @waitlist).ended_as(result.carried, :carried, now)

@@ -24,12 +24,24 @@ pub type Waitlist {
       == (@streams.get(stream) is some(viewers) and viewers.has(viewer))
   }
 
-// When the viewer began to wait on the stream, or none if it isn't waiting.
-pub spec fn Waitlist.since(self, stream: StreamId, viewer: ViewerId) -> MonotonicTime? {
+// All that's known of a waiting request: when its viewer first asked, and how many times in all.
+pub spec data Wait { since: MonotonicTime, asks: Int }
+
+// The viewer's wait on the stream, or none if it isn't waiting.
+pub spec fn Waitlist.wait(self, stream: StreamId, viewer: ViewerId) -> Wait? {
   if @streams.get(stream) is some(viewers) and viewers.get(viewer) is some(request) {
-    request.asked_at
+    Wait { since: request.asked_at, asks: request.repeats + 1 }
   } else {
     none
+  }
+}
+
+// What a wait becomes when its viewer asks at `now`.
+pub spec fn after_ask(before: Wait?, now: MonotonicTime) -> Wait {
+  if before is some(wait) {
+    Wait { ..wait, asks: wait.asks + 1 }
+  } else {
+    Wait { since: now, asks: 1 }
   }
 }
 
@@ -42,7 +54,7 @@ pub spec fn times_reported(reports: [Report], stream: StreamId, viewer: ViewerId
 pub spec fn reports_each_once(before: Waitlist, after: Waitlist, reports: [Report]) -> Bool {
   every stream: StreamId, viewer: ViewerId {
     times_reported(reports, stream, viewer)
-      == if before.since(stream, viewer) is not none and after.since(stream, viewer) is none {
+      == if before.wait(stream, viewer) is not none and after.wait(stream, viewer) is none {
         1
       } else {
         0
@@ -50,12 +62,14 @@ pub spec fn reports_each_once(before: Waitlist, after: Waitlist, reports: [Repor
   }
 }
 
-// Each report has this ending, and says how long its viewer had waited by `now`.
+// Each report has this ending, and says how long its viewer had waited by `now`, and how often it
+// had asked again.
 pub spec fn Waitlist.ended_as(self, reports: [Report], ending: Ending, now: MonotonicTime) -> Bool {
   every report in reports {
     report.ending == ending
-      and @since(report.stream, report.viewer) is some(began)
-      and report.waited == now - began
+      and @wait(report.stream, report.viewer) is some(wait)
+      and report.waited == now - wait.since
+      and report.repeats == wait.asks - 1
   }
 }
 
@@ -73,13 +87,13 @@ pub fn Waitlist.waiting(self) -> Size {
 }
 
 pub fn Waitlist.add(edit self, stream: StreamId, viewer: ViewerId, now: MonotonicTime) {
-  claim @since(stream, viewer) == ((old self).since(stream, viewer) else now)
+  claim @wait(stream, viewer) == after_ask((old self).wait(stream, viewer), now)
   claim every s: StreamId, v: ViewerId {
-    (s == stream and v == viewer) or @since(s, v) == (old self).since(s, v)
+    (s == stream and v == viewer) or @wait(s, v) == (old self).wait(s, v)
   }
 
   claim @totals
-    == if (old self).since(stream, viewer) is none {
+    == if (old self).wait(stream, viewer) is none {
       Totals { ..old @totals, received: old @totals.received + 1 }
     } else {
       Totals { ..old @totals, repeats: old @totals.repeats + 1 }
@@ -101,7 +115,7 @@ pub fn Waitlist.add(edit self, stream: StreamId, viewer: ViewerId, now: Monotoni
 // Ends every request on the stream as answered.
 pub fn Waitlist.answer(edit self, stream: StreamId, now: MonotonicTime) -> List<Report> {
   claim every s: StreamId, v: ViewerId {
-    @since(s, v) == if s == stream { none } else { (old self).since(s, v) }
+    @wait(s, v) == if s == stream { none } else { (old self).wait(s, v) }
   }
 
   claim reports_each_once(old self, self, result)
@@ -117,7 +131,7 @@ pub fn Waitlist.answer(edit self, stream: StreamId, now: MonotonicTime) -> List<
 // Ends every request of the viewer's as dropped.
 pub fn Waitlist.drop_viewer(edit self, viewer: ViewerId, now: MonotonicTime) -> List<Report> {
   claim every s: StreamId, v: ViewerId {
-    @since(s, v) == if v == viewer { none } else { (old self).since(s, v) }
+    @wait(s, v) == if v == viewer { none } else { (old self).wait(s, v) }
   }
 
   claim reports_each_once(old self, self, result)
@@ -128,8 +142,8 @@ pub fn Waitlist.drop_viewer(edit self, viewer: ViewerId, now: MonotonicTime) -> 
   streams = @by_viewer.streams_of(viewer)
   for done, stream in streams {
     invariant every s: StreamId, v: ViewerId {
-      @since(s, v)
-        == if v == viewer and streams[..done].has(s) { none } else { (old self).since(s, v) }
+      @wait(s, v)
+        == if v == viewer and streams[..done].has(s) { none } else { (old self).wait(s, v) }
     }
 
     invariant reports_each_once(old self, self, reports)
@@ -142,9 +156,9 @@ pub fn Waitlist.drop_viewer(edit self, viewer: ViewerId, now: MonotonicTime) -> 
 }
 
 fn Waitlist.drop_one(edit self, stream: StreamId, viewer: ViewerId, now: MonotonicTime) -> Report {
-  proved require @since(stream, viewer) is not none
+  proved require @wait(stream, viewer) is not none
   claim every s: StreamId, v: ViewerId {
-    @since(s, v) == if s == stream and v == viewer { none } else { (old self).since(s, v) }
+    @wait(s, v) == if s == stream and v == viewer { none } else { (old self).wait(s, v) }
   }
 
   claim result.stream == stream
@@ -166,7 +180,7 @@ fn Waitlist.drop_one(edit self, stream: StreamId, viewer: ViewerId, now: Monoton
 // Ends every request that's left as carried.
 pub fn Waitlist.close(take self, now: MonotonicTime) -> List<Report> {
   claim every s: StreamId, v: ViewerId {
-    times_reported(result, s, v) == if (old self).since(s, v) is none { 0 } else { 1 }
+    times_reported(result, s, v) == if (old self).wait(s, v) is none { 0 } else { 1 }
   }
 
   claim (old self).ended_as(result, :carried, now)
@@ -177,7 +191,7 @@ pub fn Waitlist.close(take self, now: MonotonicTime) -> List<Report> {
     invariant every s: StreamId, v: ViewerId {
       is_done = (old @streams).position(s) is some(position) and position < done
       times_reported(reports, s, v)
-        == if is_done and (old self).since(s, v) is not none { 1 } else { 0 }
+        == if is_done and (old self).wait(s, v) is not none { 1 } else { 0 }
     }
 
     reports.append(finish_all(stream, viewers, :carried, now))
@@ -202,6 +216,7 @@ fn finish_all(
       and report.ending == ending
       and (old viewers).get(report.viewer) is some(request)
       and report.waited == now - request.asked_at
+      and report.repeats == request.repeats
   }
 
   var reports = List<Report>()
