@@ -82,7 +82,7 @@ These hold for one throttler, through any sequence of calls that return:
   none, so a timer that follows it never spins.
 - Every call records its time, which the next call's is checked against. No wait is negative.
 - The number of waiting viewers equals the requests received, minus those answered and dropped.
-  NOTES.md says how a repeated ask is counted.
+  Closing reports that many. NOTES.md says how a repeated ask is counted.
 
 **Checked at run time:** the interval is positive, and no call's time is earlier than the one
 before. Breaking either is a panic.

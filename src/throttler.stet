@@ -134,7 +134,9 @@ pub fn Throttler.tick(edit self, now: MonotonicTime) -> List<StreamId> {
     @pacer.history.any(sent => sent.stream == stream and now - sent.at < @pacer.interval)
   }
 
-  claim every stream in result { @waiting_on(stream) > 0 }
+  claim every stream in result {
+    any v: ViewerId { @waitlist.wait(stream, v) is not none }
+  }
 
   // No interval that has ended is left open, to hold back a later request.
   claim every _, began in @pacer.open { now - began < @pacer.interval }
@@ -166,6 +168,8 @@ pub fn Throttler.close(take self, now: MonotonicTime) -> Handover {
   }
 
   claim result.last_sent == old @pacer.open
+  claim result.carried.size
+    == old @totals().received - old @totals().answered - old @totals().dropped
 
   Throttler { pacer, waitlist } = take self
   Handover { carried: waitlist.close(now), last_sent: pacer.open }
@@ -184,4 +188,8 @@ pub fn Throttler.waiting(self) -> Size {
   @waitlist.waiting()
 }
 
-pub fn Throttler.waiting_on(self, stream: StreamId) -> Size { @waitlist.waiting_on(stream) }
+pub fn Throttler.waiting_on(self, stream: StreamId) -> Size {
+  claim result == if @waitlist.streams.get(stream) is some(viewers) { viewers.size } else { 0 }
+
+  @waitlist.waiting_on(stream)
+}

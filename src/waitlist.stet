@@ -76,6 +76,8 @@ pub spec fn Waitlist.ended_as(self, reports: [Report], ending: Ending, now: Mono
 pub fn Waitlist.new() -> Waitlist { Waitlist {} }
 
 pub fn Waitlist.waiting_on(self, stream: StreamId) -> Size {
+  claim (result > 0) == any v: ViewerId { @wait(stream, v) is not none }
+
   if @streams.get(stream) is some(viewers) { viewers.size } else { 0 }
 }
 
@@ -184,10 +186,12 @@ pub fn Waitlist.close(take self, now: MonotonicTime) -> List<Report> {
   }
 
   claim (old self).ended_as(result, :carried, now)
+  claim result.size == old @totals.received - old @totals.answered - old @totals.dropped
 
   var reports = List<Report>()
   Waitlist { streams, .. } = take self
   for done, (stream, viewers) in take streams.into_list() {
+    invariant reports.size == (old @streams).entry_list()[..done].sum(entry => entry.value.size)
     invariant every s: StreamId, v: ViewerId {
       is_done = (old @streams).position(s) is some(position) and position < done
       times_reported(reports, s, v)
