@@ -19,7 +19,7 @@ fn play_lines(edit replay: Replay, take input: io.Reader) {
   var number: Size = 0
   input.each_line(line => {
     number += 1
-    if trace.parse_line(line) is some(entry) { replay.play(entry, text => Console.print(text)) }
+    if trace.parse_line(line) is some(entry) { replay.play(entry) }
   }) catch trace.Problem(problem) {
     fail BadLine { number, problem }
   }
@@ -33,7 +33,7 @@ fn replay_trace(options: Options) {
     fail failure
   }
 
-  replay.finish(text => Console.print(text))
+  replay.finish()
 }
 
 fn main() -> u8 {

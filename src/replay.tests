@@ -1,15 +1,25 @@
+type FakeConsole { lines: List<Text> = [] }
+
+FakeConsole is Console {
+  fn print(edit self, text: Str) { @lines.push(text) }
+  forward line
+}
+
 fn replayed(interval_ms: IntervalMs, lines: [Str]) -> List<Text> {
   entries = lines.filter_map(line => trace.parse_line(line))
-  var replay = Replay(interval_ms), output = List<Text>()
-  for entry in entries {
-    replay.play(entry, line => output.push(line)) catch problem {
-      replay.abandon()
-      fail problem
+  var replay = Replay(interval_ms), console = FakeConsole {}
+  with Console = edit console {
+    for entry in entries {
+      replay.play(entry) catch problem {
+        replay.abandon()
+        fail problem
+      }
     }
+
+    replay.finish()
   }
 
-  replay.finish(line => output.push(line))
-  output
+  console.lines
 }
 
 test "each request gets one line, with its ending and its wait" {

@@ -1,0 +1,86 @@
+// Prints the lines of a replay. For proofs, it also keeps them as values, so that a claim about the
+// kept lines is a claim about the command's output.
+import io
+import ./pacer { Sent }
+import ./pending { Report }
+import ./waitlist { Totals }
+
+// The clock's reading at time 0 of a trace.
+pub const origin = MonotonicTime.distant_past()
+
+pub data Ended { at: MonotonicTime, report: Report }
+pub data Summary { totals: Totals, carried: Size, upstream: Size }
+
+pub type Line =
+  | upstream(Sent)
+  | ended(Ended)
+  | carried(Ended, MonotonicTime)  // The time is when the request will ride upstream.
+  | total(Summary)
+
+pub unique type Transcript { pub readonly lines: ProofOnly<List<Line>> = proof_only([]) }
+
+// The output's format, which is stated apart from the code that writes it.
+pub spec fn wording(line: Line) -> [u8] {
+  opaque
+
+  match line {
+    :upstream(sent) => "{time_in_ms(sent.at)} upstream {sent.stream}".bytes
+    :ended(ended) => report_wording(ended)
+    :carried(ended, rides_at) =>
+      report_wording(ended) + ", rides upstream at {time_in_ms(rides_at)}".bytes
+    :total(summary) => "total: {summary.totals.received} received".bytes
+      + ", {summary.totals.answered} answered, {summary.totals.dropped} dropped".bytes
+      + ", {summary.carried} carried, {summary.totals.repeats} repeated".bytes
+      + ", {summary.upstream} upstream".bytes
+  }
+}
+
+spec fn report_wording(ended: Ended) -> [u8] {
+  report = ended.report
+  "{time_in_ms(ended.at)} {report.ending.name} {report.stream} {report.viewer}".bytes
+    + ", waited {report.waited.ms()} ms".bytes
+    + if report.repeats == 0 { [] } else { ", asked {report.repeats + 1} times".bytes }
+}
+
+spec fn time_in_ms(time: MonotonicTime) -> Int { (time - origin) / 1ms }
+
+pub spec fn output_of(lines: [Line]) -> [u8] { lines.flat_map(line => wording(line) + ['\n']) }
+
+// The function has printed the lines that `after` adds to `before`, and nothing else.
+pub spec fn has_printed(before: [Line], after: [Line]) -> Bool {
+  io.printed() is some(output) and output_of(after) == output_of(before) + output
+}
+
+pub fn Transcript.new() -> Transcript { Transcript {} }
+
+pub fn Transcript.print(edit self, line: Line) {
+  claim @lines == old @lines + [line]
+  claim has_printed(old @lines, @lines)
+
+  Console.print(text_of(line))
+  @lines = proof_only(@lines + [line])
+}
+
+fn text_of(line: Line) -> Text {
+  claim result.bytes == wording(line)
+
+  match line {
+    :upstream(sent) => "{trace_time(sent.at)} upstream {sent.stream}"
+    :ended(ended) => describe(ended)
+    :carried(ended, rides_at) => "{describe(ended)}, rides upstream at {trace_time(rides_at)}"
+    :total(Summary { totals, carried, upstream }) => {
+      endings = "{totals.answered} answered, {totals.dropped} dropped, {carried} carried"
+      traffic = "{totals.repeats} repeated, {upstream} upstream"
+      "total: {totals.received} received, {endings}, {traffic}"
+    }
+  }
+}
+
+fn describe(ended: Ended) -> Text {
+  Ended { at, report } = ended
+  request = "{report.stream} {report.viewer}"
+  asks = if report.repeats > 0 { ", asked {report.repeats + 1} times" } else { "" }
+  "{trace_time(at)} {report.ending.name} {request}, waited {report.waited.ms()} ms{asks}"
+}
+
+fn trace_time(time: MonotonicTime) -> Int { (time - origin).ms() }
