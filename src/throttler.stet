@@ -10,7 +10,8 @@ import ./pending { Report }
 import ./waitlist { Totals, Waitlist, after_ask, reports_each_once, times_reported }
 
 // It holds the waiting requests' tokens, so it can't be discarded. End it with `close`.
-pub type Throttler { pacer: Pacer, waitlist: Waitlist }
+// Its fields can be read, so that a caller's own claims can build on the ones here.
+pub type Throttler { pub readonly pacer: Pacer, pub readonly waitlist: Waitlist }
   // Whoever waits has an interval open, at whose end `tick` will ask again.
   claim every stream, _ in @waitlist.streams { @pacer.open.has(stream) }
 

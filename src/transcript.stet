@@ -17,7 +17,16 @@ pub type Line =
   | carried(Ended, MonotonicTime)  // The time is when the request will ride upstream.
   | total(Summary)
 
-pub unique type Transcript { pub readonly lines: ProofOnly<List<Line>> = proof_only([]) }
+pub unique type Transcript {
+  pub readonly lines: ProofOnly<List<Line>> = proof_only([]),
+  pub readonly upstream_count: Size = 0,
+}
+  claim @upstream_count == sends_in(@lines).size
+
+// The upstream requests that the lines show, in order.
+pub spec fn sends_in(lines: [Line]) -> [Sent] {
+  lines.flat_map(line => if line is :upstream(sent) { [sent] } else { [] })
+}
 
 // The output's format, which is stated apart from the code that writes it.
 pub spec fn wording(line: Line) -> [u8] {
@@ -58,6 +67,7 @@ pub fn Transcript.print(edit self, line: Line) {
   claim has_printed(old @lines, @lines)
 
   Console.print(text_of(line))
+  if line is :upstream(_) { @upstream_count += 1 }
   @lines = proof_only(@lines + [line])
 }
 
