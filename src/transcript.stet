@@ -28,6 +28,14 @@ pub spec fn sends_in(lines: [Line]) -> [Sent] {
   lines.flat_map(line => if line is :upstream(sent) { [sent] } else { [] })
 }
 
+// The reports that the lines show, in order.
+pub spec fn reports_in(lines: [Line]) -> [Report] {
+  lines.flat_map(line => match line {
+    :ended(ended) | :carried(ended, _) => [ended.report]
+    :upstream(_) | :total(_) => []
+  })
+}
+
 // The output's format, which is stated apart from the code that writes it.
 pub spec fn wording(line: Line) -> [u8] {
   opaque
@@ -57,8 +65,12 @@ pub spec fn output_of(lines: [Line]) -> [u8] { lines.flat_map(line => wording(li
 
 // The function has printed the lines that `after` adds to `before`, and nothing else.
 pub spec fn has_printed(before: [Line], after: [Line]) -> Bool {
-  io.printed() is some(output) and output_of(after) == output_of(before) + output
+  before.is_prefix_of(after)
+    and io.printed() is some(output)
+    and output_of(after) == output_of(before) + output
 }
+
+pub spec fn added(before: [Line], after: [Line]) -> [Line] { after[min(before.size, after.size)..] }
 
 pub fn Transcript.new() -> Transcript { Transcript {} }
 
