@@ -33,7 +33,7 @@ fn replay_trace(options: Options) {
     fail failure
   }
 
-  replay.finish()
+  _ = replay.finish()
 }
 
 fn main() -> u8 {

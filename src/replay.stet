@@ -1,14 +1,15 @@
 // Plays a trace through a Throttler, as a forwarder whose timer is never late, and prints what
 // happens a line at a time.
+import ./account { adds_up, count_ended, rides_after }
 import ./ids { StreamId, ViewerId }
-import ./pacer { Sent }
+import ./pacer { Sent, is_spaced }
 import ./pending { Report }
-import ./throttler { Throttler }
+import ./throttler { Handover, Throttler }
 import ./trace { Entry, Event, Problem }
 import ./transcript {
   Ended, Line, Summary, Transcript, added, has_printed, origin, reports_in, sends_in,
 }
-import ./waitlist { Wait, Waitlist, after_ask, reports_each_once }
+import ./waitlist { Wait, Waitlist, after_ask, reports_each_once, times_reported }
 
 pub type IntervalMs = Int where 1 <= it <= trace.max_ms
 
@@ -20,6 +21,22 @@ pub type Replay { throttler: Throttler, transcript: Transcript }
   claim every _, began in @throttler.pacer.open {
     @throttler.now() - began < @throttler.pacer.interval
   }
+
+  // The totals count the reports that have been printed. The rest are left for `finish`.
+  claim count_ended(@transcript.lines, :answered) == @throttler.totals().answered
+  claim count_ended(@transcript.lines, :dropped) == @throttler.totals().dropped
+  claim count_ended(@transcript.lines, :carried) == 0
+  claim every line in @transcript.lines { line is :upstream(_) | :ended(_) }
+
+  // Every time is one that a trace could have, so printing it loses nothing, and no sum clamps.
+  claim fits_a_trace(@throttler.pacer.interval) and fits_a_trace(@throttler.now() - origin)
+  claim every _, began in @throttler.pacer.open { fits_a_trace(began - origin) }
+
+  claim every method { @throttler.pacer.interval == old @throttler.pacer.interval }
+
+spec fn fits_a_trace(time: Duration) -> Bool {
+  time.micros() % 1000 == 0 and time <= trace.max_ms * 1ms
+}
 
 pub spec fn Replay.lines(self) -> [Line] { @transcript.lines }
 
@@ -98,7 +115,7 @@ pub fn Replay.play(edit self, entry: Entry) {
 }
 
 fn Replay.apply(edit self, event: Event, now: MonotonicTime) {
-  proved require now >= @throttler.now()
+  proved require now >= @throttler.now() and fits_a_trace(now - origin)
   proved require every _, began in @throttler.pacer.open { now - began < @throttler.pacer.interval }
   claim @throttler.now() == now
   claim has_printed(old @lines(), @lines())
@@ -127,7 +144,7 @@ fn Replay.apply(edit self, event: Event, now: MonotonicTime) {
 
 // Makes each tick that's due by `now`.
 fn Replay.tick_until(edit self, now: MonotonicTime) {
-  proved require now >= @throttler.now()
+  proved require now >= @throttler.now() and fits_a_trace(now - origin)
   claim before Throttler.tick(throttler, at) { throttler.next_tick() == at }
   claim @throttler.now() <= now
   claim every _, began in @throttler.pacer.open { now - began < @throttler.pacer.interval }
@@ -136,27 +153,57 @@ fn Replay.tick_until(edit self, now: MonotonicTime) {
   claim every line in added(old @lines(), @lines()) { line is :upstream(_) }
 
   while @throttler.next_tick() is some(due) and due <= now {
+    invariant fits_a_trace(@throttler.now() - origin)
+    invariant every _, began in @throttler.pacer.open { fits_a_trace(began - origin) }
+    invariant has_printed(old @lines(), @lines())
+    invariant every i in old @lines().size..@lines().size { @lines()[i] is :upstream(_) }
     decreases (now - @throttler.now()).micros()
 
+    prove fits_a_trace(due - origin)
     print_sends(edit @transcript, @throttler.tick(due), due)
   }
 }
 
 // Ends the replay at the time of its last event, and prints who was still waiting, and the totals.
-pub fn Replay.finish(take self) {
+pub fn Replay.finish(take self) -> Transcript {
+  spec end = old @throttler.now()
+
+  claim has_printed(old @lines(), result.lines)
+  claim sends_in(result.lines) == old @throttler.pacer.history
+  claim is_spaced(sends_in(result.lines), old @throttler.pacer.interval)
+  claim every s: StreamId, v: ViewerId {
+    times_reported(reports_in(added(old @lines(), result.lines)), s, v)
+      == if (old @throttler.waitlist).wait(s, v) is none { 0 } else { 1 }
+  }
+
+  claim (old @throttler.waitlist).ended_as(
+    reports_in(added(old @lines(), result.lines)),
+    :carried,
+    end,
+  )
+  claim is_longest_wait_first(reports_in(added(old @lines(), result.lines)))
+  claim rides_after(result.lines, end, old @throttler.pacer.interval)
+  claim adds_up(result.lines)
+
   Replay { throttler, transcript: so_far } = take self
   var output = so_far
   now = throttler.now()
   interval = throttler.pacer.interval
   totals = throttler.totals()
-  handover = throttler.close(now)
-  carried = handover.carried.size
-  for report in take longest_wait_first(take handover.carried) {
-    rides_at = handover.last_sent[report.stream] + interval
-    output.print(:carried(Ended { at: now, report }, rides_at))
-  }
-
-  output.print(:total(Summary { totals, carried, upstream: output.upstream_count }))
+  Handover { carried, last_sent } = throttler.close(now)
+  summary = Summary { totals, carried: carried.size, upstream: output.upstream_count }
+  print_carried(edit output, carried, last_sent, interval, now)
+  spec body = output.lines
+  output.print(:total(summary))
+  prove added(old @lines(), output.lines) == added(old @lines(), body) + [Line.total(summary)]
+  prove reports_in(added(old @lines(), output.lines)) == reports_in(added(old @lines(), body))
+  prove reports_in(output.lines) == reports_in(old @lines()) + reports_in(added(old @lines(), body))
+  spec last_reports = reports_in(added(old @lines(), body))
+  prove every report in last_reports { report.ending == :carried }
+  prove last_reports.count(report => report.ending == :answered) == 0
+  prove last_reports.count(report => report.ending == :dropped) == 0
+  prove last_reports.count(report => report.ending == :carried) == summary.carried
+  output
 }
 
 // Ends a replay that can't go on. How its waiting requests would have ended is unknown.
@@ -167,8 +214,8 @@ pub fn Replay.abandon(take self) {
 }
 
 fn print_sends(edit output: Transcript, take streams: List<StreamId>, at: MonotonicTime) {
-  claim output.lines
-    == old output.lines + (old streams).map(stream => Line.upstream(Sent { stream, at }))
+  claim every i in old output.lines.size..output.lines.size { output.lines[i] is :upstream(_) }
+  claim reports_in(output.lines) == reports_in(old output.lines)
   claim sends_in(output.lines)
     == sends_in(old output.lines) + (old streams).map(stream => Sent { stream, at })
   claim has_printed(old output.lines, output.lines)
@@ -179,6 +226,8 @@ fn print_sends(edit output: Transcript, take streams: List<StreamId>, at: Monoto
 fn print_reports(edit output: Transcript, take reports: List<Report>, now: MonotonicTime) {
   claim has_printed(old output.lines, output.lines)
   claim sends_in(output.lines) == sends_in(old output.lines)
+  claim reports_in(output.lines)
+    == reports_in(old output.lines) + reports_in(added(old output.lines, output.lines))
   claim is_permutation(reports_in(added(old output.lines, output.lines)), old reports)
     and is_longest_wait_first(reports_in(added(old output.lines, output.lines)))
   claim every line in added(old output.lines, output.lines) {
@@ -197,6 +246,39 @@ fn print_reports(edit output: Transcript, take reports: List<Report>, now: Monot
   prove added(old output.lines, output.lines)
     == all.map(each => Line.ended(Ended { at: now, report: each }))
   prove reports_in(added(old output.lines, output.lines)) == all
+}
+
+fn print_carried(
+  edit output: Transcript,
+  take reports: List<Report>,
+  last_sent: Map<StreamId, MonotonicTime>,
+  interval: Duration,
+  now: MonotonicTime,
+) {
+  proved require every report in reports { last_sent.has(report.stream) }
+  claim has_printed(old output.lines, output.lines)
+  claim sends_in(output.lines) == sends_in(old output.lines)
+  claim is_permutation(reports_in(added(old output.lines, output.lines)), old reports)
+    and is_longest_wait_first(reports_in(added(old output.lines, output.lines)))
+  claim every line in added(old output.lines, output.lines) {
+    line is :carried(ended, rides_at)
+      and ended.at == now
+      and last_sent.get(ended.report.stream) is some(began)
+      and rides_at == began + interval
+  }
+
+  sorted = longest_wait_first(reports)
+  spec all = sorted
+  for done, report in take sorted {
+    invariant has_printed(old output.lines, output.lines)
+    invariant reports_in(added(old output.lines, output.lines)) == all[..done]
+
+    rides_at = last_sent[report.stream] + interval
+    spec before = output.lines
+    spec line = Line.carried(Ended { at: now, report }, rides_at)
+    output.print(:carried(Ended { at: now, report }, rides_at))
+    prove added(old output.lines, output.lines) == added(old output.lines, before) + [line]
+  }
 }
 
 fn longest_wait_first(take reports: List<Report>) -> List<Report> {

@@ -16,7 +16,7 @@ fn replayed(interval_ms: IntervalMs, lines: [Str]) -> List<Text> {
       }
     }
 
-    replay.finish()
+    _ = replay.finish()
   }
 
   console.lines
