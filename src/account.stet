@@ -1,6 +1,46 @@
-// What has to be true of a finished replay's output. Only claims use this module.
-import ./pending { Ending }
+// What has to be true of a replay's output. Only claims use this module.
+import ./ids { StreamId, ViewerId }
+import ./pending { Ending, Report }
+import ./trace { Event }
 import ./transcript { Line, reports_in, sends_in }
+import ./waitlist { Wait, Waitlist, after_ask, reports_each_once }
+
+// What an event at `now` makes of one viewer's wait on one stream.
+pub spec fn after_event(
+  before: Wait?,
+  stream: StreamId,
+  viewer: ViewerId,
+  event: Event,
+  now: MonotonicTime,
+) -> Wait? {
+  match event {
+    :request(s, v) if s == stream and v == viewer => after_ask(before, now)
+    :keyframe(s) if s == stream => none
+    :leave(v) if v == viewer => none
+    else => before
+  }
+}
+
+// The lines report each request that an event at `now` ended, once and truly, and no other.
+pub spec fn tells_of(
+  lines: [Line],
+  before: Waitlist,
+  after: Waitlist,
+  event: Event,
+  now: MonotonicTime,
+) -> Bool {
+  reports = reports_in(lines)
+  reports_each_once(before, after, reports)
+    and before.ended_as(reports, if event is :keyframe(_) { :answered } else { :dropped }, now)
+    and is_longest_wait_first(reports)
+    and every line in lines {
+      line is :upstream(_) or (line is :ended(ended) and ended.at == now)
+    }
+}
+
+pub spec fn is_longest_wait_first(reports: [Report]) -> Bool {
+  every i in 1..reports.size { reports[i - 1].waited.ms() >= reports[i].waited.ms() }
+}
 
 pub spec fn count_ended(lines: [Line], ending: Ending) -> Int {
   reports_in(lines).count(report => report.ending == ending)

@@ -1,9 +1,9 @@
 // Plays a trace through a Throttler, as a forwarder whose timer is never late, and prints what
 // happens a line at a time.
-import ./account { adds_up, count_ended, rides_after }
+import ./account { adds_up, after_event, count_ended, is_longest_wait_first, rides_after, tells_of }
+import ./batches { print_carried, print_reports, print_sends }
 import ./ids { StreamId, ViewerId }
 import ./pacer { Sent, is_spaced }
-import ./pending { Report }
 import ./throttler { Handover, Throttler }
 import ./trace { Entry, Event, Problem }
 import ./transcript {
@@ -39,43 +39,6 @@ spec fn fits_a_trace(time: Duration) -> Bool {
 }
 
 pub spec fn Replay.lines(self) -> [Line] { @transcript.lines }
-
-// What an event at `now` makes of one viewer's wait on one stream.
-pub spec fn after_event(
-  before: Wait?,
-  stream: StreamId,
-  viewer: ViewerId,
-  event: Event,
-  now: MonotonicTime,
-) -> Wait? {
-  match event {
-    :request(s, v) if s == stream and v == viewer => after_ask(before, now)
-    :keyframe(s) if s == stream => none
-    :leave(v) if v == viewer => none
-    else => before
-  }
-}
-
-// The lines report each request that an event at `now` ended, once and truly, and no other.
-pub spec fn tells_of(
-  lines: [Line],
-  before: Waitlist,
-  after: Waitlist,
-  event: Event,
-  now: MonotonicTime,
-) -> Bool {
-  reports = reports_in(lines)
-  reports_each_once(before, after, reports)
-    and before.ended_as(reports, if event is :keyframe(_) { :answered } else { :dropped }, now)
-    and is_longest_wait_first(reports)
-    and every line in lines {
-      line is :upstream(_) or (line is :ended(ended) and ended.at == now)
-    }
-}
-
-pub spec fn is_longest_wait_first(reports: [Report]) -> Bool {
-  every i in 1..reports.size { reports[i - 1].waited.ms() >= reports[i].waited.ms() }
-}
 
 pub fn Replay.new(interval_ms: IntervalMs) -> Replay {
   claim result.lines() == [] and result.throttler.pacer.interval == interval_ms * 1ms
@@ -211,78 +174,4 @@ pub fn Replay.abandon(take self) {
   Replay { throttler, .. } = take self
   now = throttler.now()
   _ = throttler.close(now)
-}
-
-fn print_sends(edit output: Transcript, take streams: List<StreamId>, at: MonotonicTime) {
-  claim every i in old output.lines.size..output.lines.size { output.lines[i] is :upstream(_) }
-  claim reports_in(output.lines) == reports_in(old output.lines)
-  claim sends_in(output.lines)
-    == sends_in(old output.lines) + (old streams).map(stream => Sent { stream, at })
-  claim has_printed(old output.lines, output.lines)
-
-  for stream in take streams { output.print(:upstream(Sent { stream, at })) }
-}
-
-fn print_reports(edit output: Transcript, take reports: List<Report>, now: MonotonicTime) {
-  claim has_printed(old output.lines, output.lines)
-  claim sends_in(output.lines) == sends_in(old output.lines)
-  claim reports_in(output.lines)
-    == reports_in(old output.lines) + reports_in(added(old output.lines, output.lines))
-  claim is_permutation(reports_in(added(old output.lines, output.lines)), old reports)
-    and is_longest_wait_first(reports_in(added(old output.lines, output.lines)))
-  claim every line in added(old output.lines, output.lines) {
-    line is :ended(ended) and ended.at == now
-  }
-
-  sorted = longest_wait_first(reports)
-  spec all = sorted
-  for done, report in take sorted {
-    invariant output.lines
-      == old output.lines + all[..done].map(each => Line.ended(Ended { at: now, report: each }))
-
-    output.print(:ended(Ended { at: now, report }))
-  }
-
-  prove added(old output.lines, output.lines)
-    == all.map(each => Line.ended(Ended { at: now, report: each }))
-  prove reports_in(added(old output.lines, output.lines)) == all
-}
-
-fn print_carried(
-  edit output: Transcript,
-  take reports: List<Report>,
-  last_sent: Map<StreamId, MonotonicTime>,
-  interval: Duration,
-  now: MonotonicTime,
-) {
-  proved require every report in reports { last_sent.has(report.stream) }
-  claim has_printed(old output.lines, output.lines)
-  claim sends_in(output.lines) == sends_in(old output.lines)
-  claim is_permutation(reports_in(added(old output.lines, output.lines)), old reports)
-    and is_longest_wait_first(reports_in(added(old output.lines, output.lines)))
-  claim every line in added(old output.lines, output.lines) {
-    line is :carried(ended, rides_at)
-      and ended.at == now
-      and last_sent.get(ended.report.stream) is some(began)
-      and rides_at == began + interval
-  }
-
-  sorted = longest_wait_first(reports)
-  spec all = sorted
-  for done, report in take sorted {
-    invariant has_printed(old output.lines, output.lines)
-    invariant reports_in(added(old output.lines, output.lines)) == all[..done]
-
-    rides_at = last_sent[report.stream] + interval
-    spec before = output.lines
-    spec line = Line.carried(Ended { at: now, report }, rides_at)
-    output.print(:carried(Ended { at: now, report }, rides_at))
-    prove added(old output.lines, output.lines) == added(old output.lines, before) + [line]
-  }
-}
-
-fn longest_wait_first(take reports: List<Report>) -> List<Report> {
-  claim is_permutation(result, old reports) and is_longest_wait_first(result)
-
-  reports.sorted_by(report => (-report.waited.ms(), report.stream, report.viewer))
 }

@@ -1,0 +1,80 @@
+// Prints what one call of the throttler returned, with one line for each item.
+import ./account { is_longest_wait_first }
+import ./ids { StreamId }
+import ./pacer { Sent }
+import ./pending { Report }
+import ./transcript { Ended, Line, Transcript, added, has_printed, reports_in, sends_in }
+
+pub fn print_sends(edit output: Transcript, take streams: List<StreamId>, at: MonotonicTime) {
+  claim every i in old output.lines.size..output.lines.size { output.lines[i] is :upstream(_) }
+  claim reports_in(output.lines) == reports_in(old output.lines)
+  claim sends_in(output.lines)
+    == sends_in(old output.lines) + (old streams).map(stream => Sent { stream, at })
+  claim has_printed(old output.lines, output.lines)
+
+  for stream in take streams { output.print(:upstream(Sent { stream, at })) }
+}
+
+pub fn print_reports(edit output: Transcript, take reports: List<Report>, now: MonotonicTime) {
+  claim has_printed(old output.lines, output.lines)
+  claim sends_in(output.lines) == sends_in(old output.lines)
+  claim reports_in(output.lines)
+    == reports_in(old output.lines) + reports_in(added(old output.lines, output.lines))
+  claim is_permutation(reports_in(added(old output.lines, output.lines)), old reports)
+    and is_longest_wait_first(reports_in(added(old output.lines, output.lines)))
+  claim every line in added(old output.lines, output.lines) {
+    line is :ended(ended) and ended.at == now
+  }
+
+  sorted = longest_wait_first(reports)
+  spec all = sorted
+  for done, report in take sorted {
+    invariant output.lines
+      == old output.lines + all[..done].map(each => Line.ended(Ended { at: now, report: each }))
+
+    output.print(:ended(Ended { at: now, report }))
+  }
+
+  prove added(old output.lines, output.lines)
+    == all.map(each => Line.ended(Ended { at: now, report: each }))
+  prove reports_in(added(old output.lines, output.lines)) == all
+}
+
+pub fn print_carried(
+  edit output: Transcript,
+  take reports: List<Report>,
+  last_sent: Map<StreamId, MonotonicTime>,
+  interval: Duration,
+  now: MonotonicTime,
+) {
+  proved require every report in reports { last_sent.has(report.stream) }
+  claim has_printed(old output.lines, output.lines)
+  claim sends_in(output.lines) == sends_in(old output.lines)
+  claim is_permutation(reports_in(added(old output.lines, output.lines)), old reports)
+    and is_longest_wait_first(reports_in(added(old output.lines, output.lines)))
+  claim every line in added(old output.lines, output.lines) {
+    line is :carried(ended, rides_at)
+      and ended.at == now
+      and last_sent.get(ended.report.stream) is some(began)
+      and rides_at == began + interval
+  }
+
+  sorted = longest_wait_first(reports)
+  spec all = sorted
+  for done, report in take sorted {
+    invariant has_printed(old output.lines, output.lines)
+    invariant reports_in(added(old output.lines, output.lines)) == all[..done]
+
+    rides_at = last_sent[report.stream] + interval
+    spec before = output.lines
+    spec line = Line.carried(Ended { at: now, report }, rides_at)
+    output.print(:carried(Ended { at: now, report }, rides_at))
+    prove added(old output.lines, output.lines) == added(old output.lines, before) + [line]
+  }
+}
+
+fn longest_wait_first(take reports: List<Report>) -> List<Report> {
+  claim is_permutation(result, old reports) and is_longest_wait_first(result)
+
+  reports.sorted_by(report => (-report.waited.ms(), report.stream, report.viewer))
+}
