@@ -1,9 +1,9 @@
 // What has to be true of a replay's output. Only claims use this module.
 import ./ids { StreamId, ViewerId }
 import ./pending { Ending, Report }
-import ./trace { Event }
-import ./transcript { Line, reports_in, sends_in }
-import ./waitlist { Wait, Waitlist, after_ask, reports_each_once }
+import ./trace { Entry, Event }
+import ./transcript { Line, added, reports_in, sends_in }
+import ./waitlist { Wait, Waitlist, after_ask, reports_each_once, times_reported }
 
 // What an event at `now` makes of one viewer's wait on one stream.
 pub spec fn after_event(
@@ -21,6 +21,11 @@ pub spec fn after_event(
   }
 }
 
+// A request ends no waits, so it has no reports for this to describe.
+pub spec fn ending_by(event: Event) -> Ending {
+  if event is :keyframe(_) { :answered } else { :dropped }
+}
+
 // The lines report each request that an event at `now` ended, once and truly, and no other.
 pub spec fn tells_of(
   lines: [Line],
@@ -31,7 +36,7 @@ pub spec fn tells_of(
 ) -> Bool {
   reports = reports_in(lines)
   reports_each_once(before, after, reports)
-    and before.ended_as(reports, if event is :keyframe(_) { :answered } else { :dropped }, now)
+    and before.ended_as(reports, ending_by(event), now)
     and is_longest_wait_first(reports)
     and every line in lines {
       line is :upstream(_) or (line is :ended(ended) and ended.at == now)
@@ -42,12 +47,17 @@ pub spec fn is_longest_wait_first(reports: [Report]) -> Bool {
   every i in 1..reports.size { reports[i - 1].waited.ms() >= reports[i].waited.ms() }
 }
 
+pub spec fn ask_count(entries: [Entry]) -> Int {
+  entries.count(entry => entry.event is :request(_, _))
+}
+
 pub spec fn count_ended(lines: [Line], ending: Ending) -> Int {
   reports_in(lines).count(report => report.ending == ending)
 }
 
-// The last line has the totals, which count the lines above it. Every request received has a line.
-pub spec fn adds_up(lines: [Line]) -> Bool {
+// The last line has the totals, which count the lines above it. Every request received has a line,
+// and every ask in the trace was either received or a repeat.
+pub spec fn adds_up(lines: [Line], entries: [Entry]) -> Bool {
   lines.last() is some(:total(summary))
     and lines.count(line => line is :total(_)) == 1
     and summary.upstream == sends_in(lines).size
@@ -56,6 +66,7 @@ pub spec fn adds_up(lines: [Line]) -> Bool {
     and summary.carried == count_ended(lines, :carried)
     and summary.totals.received
       == summary.totals.answered + summary.totals.dropped + summary.carried
+    and summary.totals.received + summary.totals.repeats == ask_count(entries)
 }
 
 // Each carried request is reported at the trace's end. It rides upstream in a later millisecond,
@@ -67,5 +78,70 @@ pub spec fn rides_after(lines: [Line], end: MonotonicTime, interval: Duration) -
         sent.stream == ended.report.stream and rides_at - sent.at == interval
       }
     }
+  }
+}
+
+pub spec fn asks_in(entries: [Entry], stream: StreamId, viewer: ViewerId) -> Int {
+  entries.count(entry => entry.event is :request(s, v) and s == stream and v == viewer)
+}
+
+pub spec fn asks_reported(reports: [Report], stream: StreamId, viewer: ViewerId) -> Int {
+  reports.sum(report => if report.stream == stream and report.viewer == viewer {
+    1 + report.repeats
+  } else {
+    0
+  })
+}
+
+pub spec fn asks_waiting(waitlist: Waitlist, stream: StreamId, viewer: ViewerId) -> Int {
+  if waitlist.wait(stream, viewer) is some(wait) { wait.asks } else { 0 }
+}
+
+// No ask in the trace is lost or counted twice, for any viewer of any stream.
+pub spec fn has_every_ask(lines: [Line], entries: [Entry]) -> Bool {
+  every s: StreamId, v: ViewerId {
+    asks_reported(reports_in(lines), s, v) == asks_in(entries, s, v)
+  }
+}
+
+// How the counts change when the lines added to `before` are true reports with one ending.
+pub proof fn count_new_reports(
+  before: [Line],
+  after: [Line],
+  waiting: Waitlist,
+  ending: Ending,
+  now: MonotonicTime,
+) {
+  spec reports = reports_in(added(before, after))
+
+  require before.is_prefix_of(after) and waiting.ended_as(reports, ending, now)
+
+  claim every s: StreamId, v: ViewerId {
+    asks_reported(reports_in(after), s, v)
+      == asks_reported(reports_in(before), s, v)
+        + times_reported(reports, s, v) * asks_waiting(waiting, s, v)
+  } by {
+    asks_of_each(reports, waiting, s, v)
+  }
+
+  claim every other: Ending {
+    count_ended(after, other)
+      == count_ended(before, other) + if other == ending { reports.size } else { 0 }
+  }
+
+  prove after == before + added(before, after)
+  prove reports_in(after) == reports_in(before) + reports
+}
+
+proof fn asks_of_each(reports: [Report], waiting: Waitlist, stream: StreamId, viewer: ViewerId) {
+  require every report in reports {
+    report.repeats + 1 == asks_waiting(waiting, report.stream, report.viewer)
+  }
+
+  claim asks_reported(reports, stream, viewer)
+    == times_reported(reports, stream, viewer) * asks_waiting(waiting, stream, viewer)
+
+  if reports.size > 0 {
+    asks_of_each(reports[..reports.size - 1], waiting, stream, viewer)
   }
 }

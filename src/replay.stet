@@ -1,6 +1,9 @@
 // Plays a trace through a Throttler, as a forwarder whose timer is never late, and prints what
 // happens a line at a time.
-import ./account { adds_up, after_event, count_ended, is_longest_wait_first, rides_after, tells_of }
+import ./account {
+  adds_up, after_event, ask_count, asks_in, asks_reported, asks_waiting, has_every_ask,
+  count_new_reports, count_ended, is_longest_wait_first, rides_after, tells_of,
+}
 import ./batches { print_carried, print_reports, print_sends }
 import ./ids { StreamId, ViewerId }
 import ./pacer { Sent, is_spaced }
@@ -13,9 +16,22 @@ import ./waitlist { Wait, Waitlist, after_ask, reports_each_once, times_reported
 
 pub type IntervalMs = Int where 1 <= it <= trace.max_ms
 
-pub type Replay { throttler: Throttler, transcript: Transcript }
+pub type Replay {
+  pub readonly throttler: Throttler,
+  transcript: Transcript,
+  pub readonly played: ProofOnly<List<Entry>> = proof_only([]),
+}
   // Each upstream request has been printed once, in order, and no other has.
   claim sends_in(@transcript.lines) == @throttler.pacer.history
+
+  // Each ask so far is either in a printed report or still waiting.
+  claim every s: StreamId, v: ViewerId {
+    asks_in(@played, s, v)
+      == asks_reported(reports_in(@transcript.lines), s, v)
+        + asks_waiting(@throttler.waitlist, s, v)
+  }
+
+  claim ask_count(@played) == @throttler.totals().received + @throttler.totals().repeats
 
   // No tick is overdue.
   claim every _, began in @throttler.pacer.open {
@@ -41,7 +57,8 @@ spec fn fits_a_trace(time: Duration) -> Bool {
 pub spec fn Replay.lines(self) -> [Line] { @transcript.lines }
 
 pub fn Replay.new(interval_ms: IntervalMs) -> Replay {
-  claim result.lines() == [] and result.throttler.pacer.interval == interval_ms * 1ms
+  claim result.lines() == [] and result.played == []
+  claim result.throttler.pacer.interval == interval_ms * 1ms
 
   Replay { throttler: Throttler(interval_ms * 1ms), transcript: Transcript() }
 }
@@ -49,6 +66,7 @@ pub fn Replay.new(interval_ms: IntervalMs) -> Replay {
 pub fn Replay.play(edit self, entry: Entry) {
   claim fails == (origin + entry.at * 1ms < old @throttler.now())
   claim if fails { identical(self, old self) } else { @throttler.now() == origin + entry.at * 1ms }
+  claim if succeeds { @played == old @played + [entry] }
   claim has_printed(old @lines(), @lines())
   claim if succeeds {
     every s: StreamId, v: ViewerId {
@@ -71,31 +89,31 @@ pub fn Replay.play(edit self, entry: Entry) {
   // An interval that ends at the very time of this event ends first.
   @tick_until(now)
   spec ticked = @lines()
-  @apply(entry.event, now)
+  @apply(entry, now)
   prove added(old @lines(), @lines()) == added(old @lines(), ticked) + added(ticked, @lines())
   prove reports_in(added(old @lines(), ticked)) == []
   prove reports_in(added(old @lines(), @lines())) == reports_in(added(ticked, @lines()))
 }
 
-fn Replay.apply(edit self, event: Event, now: MonotonicTime) {
+fn Replay.apply(edit self, entry: Entry, now: MonotonicTime) {
   proved require now >= @throttler.now() and fits_a_trace(now - origin)
   proved require every _, began in @throttler.pacer.open { now - began < @throttler.pacer.interval }
-  claim @throttler.now() == now
+  claim @throttler.now() == now and @played == old @played + [entry]
   claim has_printed(old @lines(), @lines())
   claim every s: StreamId, v: ViewerId {
     @throttler.waitlist.wait(s, v)
-      == after_event((old @throttler.waitlist).wait(s, v), s, v, event, now)
+      == after_event((old @throttler.waitlist).wait(s, v), s, v, entry.event, now)
   }
 
   claim tells_of(
     added(old @lines(), @lines()),
     old @throttler.waitlist,
     @throttler.waitlist,
-    event,
+    entry.event,
     now,
   )
 
-  match event {
+  match entry.event {
     :request(stream, viewer) => match @throttler.request(stream, viewer, now) {
       :send_upstream => @transcript.print(:upstream(Sent { stream, at: now }))
       :held => {}
@@ -103,6 +121,23 @@ fn Replay.apply(edit self, event: Event, now: MonotonicTime) {
     :keyframe(stream) => print_reports(edit @transcript, @throttler.keyframe(stream, now), now)
     :leave(viewer) => print_reports(edit @transcript, @throttler.leave(viewer, now), now)
   }
+
+  @played = proof_only(@played + [entry])
+
+  prove tells_of(
+    added(old @transcript.lines, @transcript.lines),
+    old @throttler.waitlist,
+    @throttler.waitlist,
+    entry.event,
+    now,
+  )
+  proof count_new_reports(
+    old @transcript.lines,
+    @transcript.lines,
+    old @throttler.waitlist,
+    account.ending_by(entry.event),
+    now,
+  )
 }
 
 // Makes each tick that's due by `now`.
@@ -111,7 +146,7 @@ fn Replay.tick_until(edit self, now: MonotonicTime) {
   claim before Throttler.tick(throttler, at) { throttler.next_tick() == at }
   claim @throttler.now() <= now
   claim every _, began in @throttler.pacer.open { now - began < @throttler.pacer.interval }
-  claim identical(@throttler.waitlist, old @throttler.waitlist)
+  claim identical(@throttler.waitlist, old @throttler.waitlist) and @played == old @played
   claim has_printed(old @lines(), @lines())
   claim every line in added(old @lines(), @lines()) { line is :upstream(_) }
 
@@ -146,9 +181,9 @@ pub fn Replay.finish(take self) -> Transcript {
   )
   claim is_longest_wait_first(reports_in(added(old @lines(), result.lines)))
   claim rides_after(result.lines, end, old @throttler.pacer.interval)
-  claim adds_up(result.lines)
+  claim adds_up(result.lines, old @played) and has_every_ask(result.lines, old @played)
 
-  Replay { throttler, transcript: so_far } = take self
+  Replay { throttler, transcript: so_far, .. } = take self
   var output = so_far
   now = throttler.now()
   interval = throttler.pacer.interval
@@ -160,12 +195,7 @@ pub fn Replay.finish(take self) -> Transcript {
   output.print(:total(summary))
   prove added(old @lines(), output.lines) == added(old @lines(), body) + [Line.total(summary)]
   prove reports_in(added(old @lines(), output.lines)) == reports_in(added(old @lines(), body))
-  prove reports_in(output.lines) == reports_in(old @lines()) + reports_in(added(old @lines(), body))
-  spec last_reports = reports_in(added(old @lines(), body))
-  prove every report in last_reports { report.ending == :carried }
-  prove last_reports.count(report => report.ending == :answered) == 0
-  prove last_reports.count(report => report.ending == :dropped) == 0
-  prove last_reports.count(report => report.ending == :carried) == summary.carried
+  proof count_new_reports(old @lines(), output.lines, old @throttler.waitlist, :carried, now)
   output
 }
 

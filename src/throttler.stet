@@ -61,6 +61,7 @@ pub fn Throttler.request(
     :held => old @pacer.history
   }
 
+  claim every s, began in @pacer.open { began == now or (old @pacer.open).get(s) == began }
   claim @waitlist.wait(stream, viewer) == after_ask((old @waitlist).wait(stream, viewer), now)
   claim every s: StreamId, v: ViewerId {
     (s == stream and v == viewer) or @waitlist.wait(s, v) == (old @waitlist).wait(s, v)

@@ -70,7 +70,9 @@ pub spec fn has_printed(before: [Line], after: [Line]) -> Bool {
     and output_of(after) == output_of(before) + output
 }
 
-pub spec fn added(before: [Line], after: [Line]) -> [Line] { after[min(before.size, after.size)..] }
+pub spec fn added(before: [Line], after: [Line]) -> [Line] {
+  if before.size <= after.size { after[before.size..] } else { [] }
+}
 
 pub fn Transcript.new() -> Transcript { Transcript {} }
 
