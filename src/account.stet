@@ -1,8 +1,9 @@
 // What has to be true of a replay's output. Only claims use this module.
 import ./ids { StreamId, ViewerId }
+import ./pacer { is_spaced }
 import ./pending { Ending, Report }
 import ./trace { Entry, Event }
-import ./transcript { Line, added, reports_in, sends_in }
+import ./transcript { Line, added, origin, reports_in, sends_in }
 import ./waitlist { Wait, Waitlist, after_ask, reports_each_once, times_reported }
 
 // What an event at `now` makes of one viewer's wait on one stream.
@@ -102,6 +103,24 @@ pub spec fn has_every_ask(lines: [Line], entries: [Entry]) -> Bool {
   every s: StreamId, v: ViewerId {
     asks_reported(reports_in(lines), s, v) == asks_in(entries, s, v)
   }
+}
+
+// The time of the last event.
+pub spec fn end_of(entries: [Entry]) -> MonotonicTime {
+  if entries.last() is some(last) { origin + last.at * 1ms } else { origin }
+}
+
+// The rules for the whole output of a replay of these entries.
+pub spec fn is_full_account(
+  lines: [Line],
+  entries: [Entry],
+  interval: Duration,
+  end: MonotonicTime,
+) -> Bool {
+  is_spaced(sends_in(lines), interval)
+    and has_every_ask(lines, entries)
+    and adds_up(lines, entries)
+    and rides_after(lines, end, interval)
 }
 
 // How the counts change when the lines added to `before` are true reports with one ending.

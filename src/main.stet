@@ -1,8 +1,14 @@
 // throttle --interval MS [TRACE]
+
+// No trace can break one of the throttler's `require`s, or look up a stream that isn't there.
+must only panic explicitly
+
 import cli
 import io
+import ./account
 import ./replay { IntervalMs, Replay }
 import ./trace
+import ./transcript { Transcript, has_printed, origin, output_of }
 
 // Replays a trace of keyframe requests, and reports how long each viewer waited.
 data Options {
@@ -14,8 +20,22 @@ Options is cli.Cli { interval as "-i --interval MS", trace as "TRACE" }
 
 type BadLine { number: Size, problem: trace.Problem }
 
+// The entries that have been read, in order.
+spec fn entries_read() -> [trace.Entry] {
+  calls = trace.parse_line.calls
+  calls.flat_map(call => if call.result is some(some(entry)) { [entry] } else { [] })
+}
+
 // Reads a line at a time, so that a trace needn't fit in memory.
 fn play_lines(edit replay: Replay, take input: io.Reader) {
+  proved require replay.played == [] and replay.throttler.now() == origin
+  claim if succeeds { trace.parse_line never failed }
+  claim has_printed(old replay.lines(), replay.lines())
+  claim replay.throttler.pacer.interval == old replay.throttler.pacer.interval
+  claim if succeeds {
+    replay.played == entries_read() and replay.throttler.now() == account.end_of(replay.played)
+  }
+
   var number: Size = 0
   input.each_line(line => {
     number += 1
@@ -25,7 +45,20 @@ fn play_lines(edit replay: Replay, take input: io.Reader) {
   }
 }
 
-fn replay_trace(options: Options) {
+fn replay_trace(options: Options) -> Transcript {
+  claim if succeeds {
+    io.printed() == output_of(result.lines)
+      and account.is_full_account(
+        result.lines,
+        entries_read(),
+        options.interval * 1ms,
+        account.end_of(entries_read()),
+      )
+  }
+
+  // A bad line is never skipped, and a replay that stops prints no carried lines or totals.
+  claim if succeeds { trace.parse_line never failed } else { Replay.finish never called }
+
   input = io.reader_or_stdin(options.trace?.path())
   var replay = Replay(options.interval)
   play_lines(edit replay, input) catch failure {
@@ -33,12 +66,21 @@ fn replay_trace(options: Options) {
     fail failure
   }
 
-  _ = replay.finish()
+  replay.finish()
 }
 
 fn main() -> u8 {
+  // The output is that of one replay, with the options given, and it's complete if the code is 0.
+  claim never uses Stdout except [replay_trace, cli.read, cli.report]
+  claim replay_trace.calls.size <= 1
+  claim before replay_trace(chosen) {
+    any cli.read<Options>(_, _, _, _, _) returned given { given.interval == chosen.interval }
+  }
+
+  claim cli.read failed _ or (result == 0) == (replay_trace returned _)
+
   options = cli.read<Options>("throttle") catch e { return cli.report(e) }
-  replay_trace(options) catch failure {
+  _ = replay_trace(options) catch failure {
     return match failure {
       BadLine(bad) => io.report(1, "throttle: line {bad.number}: {bad.problem.message}")
       io.Error(error) => io.report(2, "throttle: {error}")

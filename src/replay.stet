@@ -96,7 +96,7 @@ pub fn Replay.play(edit self, entry: Entry) {
 }
 
 fn Replay.apply(edit self, entry: Entry, now: MonotonicTime) {
-  proved require now >= @throttler.now() and fits_a_trace(now - origin)
+  proved require now >= @throttler.now() and now == origin + entry.at * 1ms
   proved require every _, began in @throttler.pacer.open { now - began < @throttler.pacer.interval }
   claim @throttler.now() == now and @played == old @played + [entry]
   claim has_printed(old @lines(), @lines())
@@ -168,7 +168,6 @@ pub fn Replay.finish(take self) -> Transcript {
 
   claim has_printed(old @lines(), result.lines)
   claim sends_in(result.lines) == old @throttler.pacer.history
-  claim is_spaced(sends_in(result.lines), old @throttler.pacer.interval)
   claim every s: StreamId, v: ViewerId {
     times_reported(reports_in(added(old @lines(), result.lines)), s, v)
       == if (old @throttler.waitlist).wait(s, v) is none { 0 } else { 1 }
@@ -180,8 +179,7 @@ pub fn Replay.finish(take self) -> Transcript {
     end,
   )
   claim is_longest_wait_first(reports_in(added(old @lines(), result.lines)))
-  claim rides_after(result.lines, end, old @throttler.pacer.interval)
-  claim adds_up(result.lines, old @played) and has_every_ask(result.lines, old @played)
+  claim account.is_full_account(result.lines, old @played, old @throttler.pacer.interval, end)
 
   Replay { throttler, transcript: so_far, .. } = take self
   var output = so_far
