@@ -155,10 +155,14 @@ fn Replay.tick_until(edit self, now: MonotonicTime) {
     invariant every _, began in @throttler.pacer.open { fits_a_trace(began - origin) }
     invariant has_printed(old @lines(), @lines())
     invariant every i in old @lines().size..@lines().size { @lines()[i] is :upstream(_) }
-    decreases (now - @throttler.now()).micros()
 
+    spec last_time = @throttler.now()
     prove fits_a_trace(due - origin)
     print_sends(edit @transcript, @throttler.tick(due), due)
+
+    // The loop never spins. `claim terminates` can't say so, since printing may wait for a reader,
+    // and without that claim a `decreases` isn't checked.
+    prove last_time < @throttler.now() <= now
   }
 }
 
