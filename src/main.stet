@@ -26,20 +26,36 @@ spec fn entries_read() -> [trace.Entry] {
   calls.flat_map(call => if call.result is some(some(entry)) { [entry] } else { [] })
 }
 
+spec fn is_at_last_event(replay: Replay) -> Bool {
+  replay.throttler.now() == account.end_of(replay.played)
+}
+
+// This has claims of its own because a closure's loop can't have an invariant about calls.
+fn play_line(edit replay: Replay, line: [u8]) {
+  claim has_printed(old replay.lines(), replay.lines())
+  claim if succeeds {
+    trace.parse_line never failed and replay.played == old replay.played + entries_read()
+  }
+
+  claim if is_at_last_event(old replay) { is_at_last_event(replay) }
+
+  if trace.parse_line(line) is some(entry) { replay.play(entry) }
+}
+
 // Reads a line at a time, so that a trace needn't fit in memory.
 fn play_lines(edit replay: Replay, take input: io.Reader) {
-  proved require replay.played == [] and replay.throttler.now() == origin
-  claim if succeeds { trace.parse_line never failed }
   claim has_printed(old replay.lines(), replay.lines())
   claim replay.throttler.pacer.interval == old replay.throttler.pacer.interval
   claim if succeeds {
-    replay.played == entries_read() and replay.throttler.now() == account.end_of(replay.played)
+    trace.parse_line never failed and replay.played == old replay.played + entries_read()
   }
+
+  claim if is_at_last_event(old replay) { is_at_last_event(replay) }
 
   var number: Size = 0
   input.each_line(line => {
     number += 1
-    if trace.parse_line(line) is some(entry) { replay.play(entry) }
+    play_line(edit replay, line)
   }) catch trace.Problem(problem) {
     fail BadLine { number, problem }
   }
