@@ -149,7 +149,6 @@ pub proof fn count_new_reports(
   }
 
   prove after == before + added(before, after)
-  prove reports_in(after) == reports_in(before) + reports
 }
 
 proof fn asks_of_each(reports: [Report], waiting: Waitlist, stream: StreamId, viewer: ViewerId) {

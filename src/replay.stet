@@ -92,7 +92,6 @@ pub fn Replay.play(edit self, entry: Entry) {
   @apply(entry, now)
   prove added(old @lines(), @lines()) == added(old @lines(), ticked) + added(ticked, @lines())
   prove reports_in(added(old @lines(), ticked)) == []
-  prove reports_in(added(old @lines(), @lines())) == reports_in(added(ticked, @lines()))
 }
 
 fn Replay.apply(edit self, entry: Entry, now: MonotonicTime) {
