@@ -159,6 +159,7 @@ pub fn Waitlist.drop_viewer(edit self, viewer: ViewerId, now: MonotonicTime) -> 
 
 fn Waitlist.drop_one(edit self, stream: StreamId, viewer: ViewerId, now: MonotonicTime) -> Report {
   proved require @wait(stream, viewer) is not none
+  claim never panics
   claim every s: StreamId, v: ViewerId {
     @wait(s, v) == if s == stream and v == viewer { none } else { (old self).wait(s, v) }
   }
@@ -234,6 +235,7 @@ fn finish_all(
 // `map[key] = value` could overwrite a token, so it isn't allowed for these maps.
 fn insert_new<K: Key, V: Any>(edit map: Map<K, V>, take key: K, take value: V) {
   proved require not map.has(key)
+  claim never panics
 
   if take map.put(key, value) is some(_replaced) { panic("the key is new") }
 }
