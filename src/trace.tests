@@ -10,6 +10,16 @@ test parse_line {
   "  # 5 leave ann"           => none
 }
 
+// The replay's proofs start from the entries, so reading them is checked here.
+test "an entry reads back as it was written" (at: Milliseconds, number: u16) {
+  gap = each(" ", "\t", "  ")
+  (stream, viewer) = (StreamId("Cam/{number}"), ViewerId("#{number}é"))
+  expect parse_line("{at}{gap}request{gap}{stream}{gap}{viewer}")
+    == Entry { at, event: :request(stream, viewer) }
+  expect parse_line("{at}{gap}keyframe{gap}{stream}") == Entry { at, event: :keyframe(stream) }
+  expect parse_line("{at}{gap}leave{gap}{viewer}") == Entry { at, event: :leave(viewer) }
+}
+
 test "a time is whole milliseconds within the clock's range" {
   time = each("-1", "+1", "1.5", "5ms", "100000000000001", "99999999999999999999999", "leave")
   expect parse_line("{time} leave ann") fails :bad_time
