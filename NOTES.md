@@ -20,6 +20,9 @@
 5. Nobody waits unheard. While a viewer waits, its stream is asked for again whenever an interval
    ends, and a stream that nobody waits on is never asked for.
 6. The number of waiting viewers equals the requests received, minus those answered and dropped.
+7. A timer that follows `next_tick` is never late and never spins.
+8. A replay prints each upstream request and each report once, and its totals count those lines.
+   A carried request rides upstream after the trace's end.
 
 ## Other rules
 - An interval starts when a request goes upstream. The next may go exactly one interval later.

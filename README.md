@@ -84,10 +84,32 @@ These hold for one throttler, through any sequence of calls that return:
 - The number of waiting viewers equals the requests received, minus those answered and dropped.
   Closing reports that many. NOTES.md says how a repeated ask is counted.
 
-**Checked at run time:** the interval is positive, and no call's time is earlier than the one
-before. Breaking either is a panic.
-
-**Only tested:** all of the command, which is reading a trace, ticking on time and printing. Its
-report is compared with a plain model's on generated traces.
-
 Calling `tick` on time, and sending what you're told to when you're told to, is up to you.
+
+These hold for the command's standard output, given the entries that it read from the trace. Its
+rules are in src/account.stet, and its format is in src/transcript.stet.
+- Each upstream request that the throttler allows is printed once, in order, and no other is. Two
+  for the same stream are at least the interval apart.
+- It ticks exactly when each interval ends, ahead of an event at that time. Each tick moves the time
+  forward.
+- When a replay finishes, each request has had exactly one line, with its true ending, time, wait
+  and number of asks. Every `request` in the trace is counted in one such line. Requests that end
+  together come longest wait first.
+- The last line's totals count the lines above it. Received is answered plus dropped plus carried,
+  and received plus repeated is the number of `request`s in the trace.
+- "rides upstream at" is later than the trace's last event, and one interval after an upstream
+  request that was printed for that stream.
+- A line that's refused, as malformed or out of order, stops the replay with no carried lines or
+  totals. Once the options are read, the exit code is 0 exactly when the replay finished.
+- No trace makes it give the throttler a time that runs backward.
+
+**Checked at run time:** in the library, the interval is positive, and no call's time is earlier
+than the one before. Breaking either is a panic. So is a count that passes 2^56.
+
+**Only tested:**
+- Reading the options, opening the trace, splitting it into lines, and turning each line into an
+  entry or refusing it. So it's only tested that a good trace is accepted and read to its end.
+- The order of requests that end together with equal waits, and of streams that are sent again
+  together. The whole output is compared with a plain model's on generated traces.
+- The error messages, which error gets which exit code, and noticing that output was lost.
+- That long traces are replayed quickly.
