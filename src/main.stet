@@ -8,7 +8,7 @@ import io
 import ./account
 import ./replay { IntervalMs, Replay }
 import ./trace
-import ./transcript { Transcript, has_printed, origin, output_of }
+import ./transcript { Transcript, has_printed, output_of }
 
 // Replays a trace of keyframe requests, and reports how long each viewer waited.
 data Options {

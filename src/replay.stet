@@ -1,18 +1,16 @@
 // Plays a trace through a Throttler, as a forwarder whose timer is never late, and prints what
 // happens a line at a time.
 import ./account {
-  adds_up, after_event, ask_count, asks_in, asks_reported, asks_waiting, has_every_ask,
-  count_new_reports, count_ended, is_longest_wait_first, rides_after, tells_of,
+  after_event, ask_count, asks_in, asks_reported, asks_waiting, count_ended, count_new_reports,
+  ending_by, is_full_account, is_longest_wait_first, tells_of,
 }
 import ./batches { print_carried, print_reports, print_sends }
 import ./ids { StreamId, ViewerId }
-import ./pacer { Sent, is_spaced }
+import ./pacer { Sent }
 import ./throttler { Handover, Throttler }
-import ./trace { Entry, Event, Problem }
-import ./transcript {
-  Ended, Line, Summary, Transcript, added, has_printed, origin, reports_in, sends_in,
-}
-import ./waitlist { Wait, Waitlist, after_ask, reports_each_once, times_reported }
+import ./trace { Entry, Problem }
+import ./transcript { Line, Summary, Transcript, added, has_printed, origin, reports_in, sends_in }
+import ./waitlist { times_reported }
 
 pub type IntervalMs = Int where 1 <= it <= trace.max_ms
 
@@ -134,7 +132,7 @@ fn Replay.apply(edit self, entry: Entry, now: MonotonicTime) {
     old @transcript.lines,
     @transcript.lines,
     old @throttler.waitlist,
-    account.ending_by(entry.event),
+    ending_by(entry.event),
     now,
   )
 }
@@ -182,7 +180,7 @@ pub fn Replay.finish(take self) -> Transcript {
     end,
   )
   claim is_longest_wait_first(reports_in(added(old @lines(), result.lines)))
-  claim account.is_full_account(result.lines, old @played, old @throttler.pacer.interval, end)
+  claim is_full_account(result.lines, old @played, old @throttler.pacer.interval, end)
 
   Replay { throttler, transcript: so_far, .. } = take self
   var output = so_far
