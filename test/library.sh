@@ -9,3 +9,47 @@ cd "$scratch"
 
 stet new . tool empty > /dev/null
 stet add "$library" media/throttler
+
+# The program is README.md's example, and a function that names the rest of the interface.
+cat > src/rest.stet <<'END'
+import media/throttler {
+  Ending, Handover, Interval, Report, StreamId, Throttler, Totals, Verdict, ViewerId,
+}
+
+pub fn use_the_rest(interval: Interval, start: MonotonicTime) {
+  camera = StreamId("camera")
+  var throttler = Throttler(interval)
+  verdict: Verdict = throttler.request(camera, ViewerId("ann"), start)
+  totals: Totals = throttler.totals()
+  Console.print("{verdict.name}, {totals.received} received, {throttler.now() - start} later")
+  Console.print("{throttler.waiting()} waiting, {throttler.waiting_on(camera)} on {camera}")
+
+  handover: Handover = throttler.close(start + 5ms)
+  report: Report = handover.carried[0]
+  ending: Ending = report.ending
+  Console.print("{report.stream} {ending.name}, sent at start: {handover.last_sent[camera] == start}")
+}
+END
+
+echo 'import ./rest' > src/main.stet
+sed -n '/^```stet$/,/^```$/p' "$library/README.md" | grep -v '^```' >> src/main.stet
+cat >> src/main.stet <<'END'
+
+fn main() {
+  example(Clock.monotonic())
+  rest.use_the_rest(100ms, Clock.monotonic())
+}
+END
+
+cat > expected <<'END'
+ask camera
+ask camera again
+bob was dropped after 110ms
+ann was answered after 130ms
+send_upstream, 1 received, 0s later
+1 waiting, 1 on camera
+camera carried, sent at start: true
+END
+
+stet run src/main.stet > out
+diff expected out
