@@ -6,11 +6,11 @@ a recorded trace through it, and shows how long each viewer waited.
 
 ## The library
 It reads no clock and sends nothing. You pass in the time, such as `Clock.monotonic()`, and it tells
-you what to send. Its calls are in src/throttler.stet.
+you what to send. Its calls are in throttler.stet. To use it, run
+`stet add THIS_FOLDER media/throttler` in your own project, with any scope in place of `media`.
 
 ```stet
-import ./ids { StreamId, ViewerId }
-import ./throttler { Throttler }
+import media/throttler { StreamId, Throttler, ViewerId }
 
 fn example(start: MonotonicTime) {
   camera = StreamId("camera")
@@ -41,10 +41,11 @@ Any call may change `next_tick()`, so read it again after each. `waiting()`, `wa
 and `totals()` give the counts.
 
 ## The command
-`stet build` writes it to tmp/main. It reads the file that you name, or else standard input.
+Build it with `stet build src/throttle/main.stet -o tmp/throttle`. It reads the file that you name,
+or else standard input.
 
 ```sh
-tmp/main --interval 100 <<'END'
+tmp/throttle --interval 100 <<'END'
 # Ann and Bob lose packets, and the sender is slow to respond.
 0 request camera ann
 10 request camera bob
@@ -87,7 +88,7 @@ These hold for one throttler, through any sequence of calls that return:
 Calling `tick` on time, and sending what you're told to when you're told to, is up to you.
 
 These hold for the command's standard output, given the entries that it read from the trace. Its
-rules are in src/account.stet, and its format is in src/transcript.stet.
+rules are in src/throttle/account.stet, and its format is in transcript.stet beside that.
 - Each upstream request that the throttler allows is printed once, in order, and no other is. Two
   for the same stream are at least the interval apart.
 - It ticks exactly when each interval ends, ahead of an event at that time. Each tick moves the time

@@ -3,6 +3,10 @@
 # streams or viewers, these would take many minutes.
 set -eu
 
+scratch=$(mktemp -d)
+trap 'rm -rf "$scratch"' EXIT
+cd "$scratch"
+
 expect_totals() {
   totals=$(tail -n 1 out)
   [ "$totals" = "total: $1" ] || { echo "expected 'total: $1', but got '$totals'"; exit 1; }

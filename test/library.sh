@@ -2,7 +2,7 @@
 # Uses the library as a forwarder's author would, by adding it to a project of their own.
 set -eu
 
-library=$(cd "$(dirname "$0")/.." && pwd)
+library=$PWD
 scratch=$(mktemp -d)
 trap 'rm -rf "$scratch"' EXIT
 cd "$scratch"

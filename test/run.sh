@@ -1,6 +1,10 @@
 #!/bin/sh
-# Runs the built program, $PROGRAM, on the example in README.md. It runs in an empty folder.
+# Runs the built program, $PROGRAM, on the example in README.md.
 set -eu
+
+scratch=$(mktemp -d)
+trap 'rm -rf "$scratch"' EXIT
+cd "$scratch"
 
 cat > call.trace <<'END'
 # Ann and Bob lose packets, and the sender is slow to respond.

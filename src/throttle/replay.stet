@@ -5,12 +5,12 @@ import ./account {
   ending_by, is_full_account, is_longest_wait_first, tells_of,
 }
 import ./batches { print_carried, print_reports, print_sends }
-import ./ids { StreamId, ViewerId }
-import ./pacer { Sent }
-import ./throttler { Handover, Throttler }
+import /ids { StreamId, ViewerId }
+import /pacer { Sent }
+import /throttler { Handover, Throttler }
 import ./trace { Entry, Problem }
 import ./transcript { Line, Summary, Transcript, added, has_printed, origin, reports_in, sends_in }
-import ./waitlist { times_reported }
+import /waitlist { times_reported }
 
 pub type IntervalMs = Int where 1 <= it <= trace.max_ms
 

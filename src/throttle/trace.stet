@@ -1,5 +1,5 @@
 // Reads the lines of a recorded trace.
-import ./ids { StreamId, ViewerId }
+import /ids { StreamId, ViewerId }
 
 // About 3,000 years. The clock holds a time of this size plus an interval of this size exactly.
 pub const max_ms = 100_000_000_000_000

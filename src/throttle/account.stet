@@ -1,10 +1,10 @@
 // What has to be true of a replay's output. Only claims use this module.
-import ./ids { StreamId, ViewerId }
-import ./pacer { is_spaced }
-import ./pending { Ending, Report }
+import /ids { StreamId, ViewerId }
+import /pacer { is_spaced }
+import /pending { Ending, Report }
 import ./trace { Entry, Event }
 import ./transcript { Line, added, origin, reports_in, sends_in }
-import ./waitlist { Wait, Waitlist, after_ask, reports_each_once, times_reported }
+import /waitlist { Wait, Waitlist, after_ask, reports_each_once, times_reported }
 
 // What an event at `now` makes of one viewer's wait on one stream.
 pub spec fn after_event(

@@ -1,8 +1,8 @@
 // Prints what one call of the throttler returned, with one line for each item.
 import ./account { is_longest_wait_first }
-import ./ids { StreamId }
-import ./pacer { Sent }
-import ./pending { Report }
+import /ids { StreamId }
+import /pacer { Sent }
+import /pending { Report }
 import ./transcript { Ended, Line, Transcript, added, has_printed, reports_in, sends_in }
 
 pub fn print_sends(edit output: Transcript, take streams: List<StreamId>, at: MonotonicTime) {

@@ -1,9 +1,9 @@
 // Prints the lines of a replay. For proofs, it also keeps them as values, so that a claim about the
 // kept lines is a claim about the command's output.
 import io
-import ./pacer { Sent }
-import ./pending { Report }
-import ./waitlist { Totals }
+import /pacer { Sent }
+import /pending { Report }
+import /waitlist { Totals }
 
 // The clock's reading at time 0 of a trace.
 pub const origin = MonotonicTime.distant_past()

@@ -1,7 +1,6 @@
 import sim
 import tasks
 import ./fixtures { ann, at, bob, camera, report, screen }
-import ./pending { Ending }
 
 test "many viewers' requests go upstream as one, and one keyframe answers them all" {
   var throttler = Throttler(100ms)

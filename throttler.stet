@@ -3,15 +3,26 @@
 //
 // It reads no clock and sends nothing itself. Each call takes the current time, which must never be
 // earlier than in the call before. In claims, `s` is any stream and `v` is any viewer.
+
+pub module
+
 import maps
-import ./ids { StreamId, ViewerId }
-import ./pacer { Interval, Pacer, Sent }
-import ./pending { Report }
-import ./waitlist { Totals, Waitlist, after_ask, reports_each_once, times_reported }
+import ./ids
+import ./pacer { Pacer, Sent }
+import ./pending
+import ./waitlist { Waitlist, after_ask, reports_each_once, times_reported }
+
+// The other modules are private, so callers get their types from here.
+pub type StreamId = ids.StreamId
+pub type ViewerId = ids.ViewerId
+pub type Interval = pacer.Interval
+pub type Ending = pending.Ending
+pub type Report = pending.Report
+pub type Totals = waitlist.Totals
 
 // It holds the waiting requests' tokens, so it can't be discarded. End it with `close`.
-// Its fields can be read, so that a caller's own claims can build on the ones here.
-pub type Throttler { pub readonly pacer: Pacer, pub readonly waitlist: Waitlist }
+// The command can read its fields, so that the replay's claims can build on the ones here.
+pub type Throttler { internal readonly pacer: Pacer, internal readonly waitlist: Waitlist }
   // Whoever waits has an interval open, at whose end `tick` will ask again.
   claim every stream, _ in @waitlist.streams { @pacer.open.has(stream) }
 

@@ -1,4 +1,4 @@
-import ./fixtures { ann, camera }
+import /fixtures { ann, camera }
 
 test parse_line {
   "0 request camera ann"      => Entry { at: 0, event: :request(camera, ann) }
