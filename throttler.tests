@@ -96,6 +96,16 @@ test "closing hands over the waiting requests, and the intervals that are still 
   }
 }
 
+test "a forwarder with many streams can read the number waiting after every request" {
+  var throttler = Throttler(100ms)
+  for n in 1..=200_000 {
+    _ = throttler.request(StreamId("{n}"), ann, at(0))
+    expect throttler.waiting() == n
+  }
+
+  expect throttler.close(at(0)).carried.size == 200_000
+}
+
 type Method = request | keyframe | leave | tick | close
 
 // Calls each method at its time on a new throttler, and stops at a `close`.
