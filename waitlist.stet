@@ -83,9 +83,9 @@ pub fn Waitlist.waiting_on(self, stream: StreamId) -> Size {
 
 // Counts the viewers who are waiting, once for each stream that they wait on.
 pub fn Waitlist.waiting(self) -> Size {
-  claim result == @totals.received - @totals.answered - @totals.dropped
+  claim result == maps.sum(@streams, viewers => viewers.size)
 
-  Size(maps.sum(@streams, viewers => viewers.size))
+  Size(@totals.received - @totals.answered - @totals.dropped)
 }
 
 pub fn Waitlist.add(edit self, stream: StreamId, viewer: ViewerId, now: MonotonicTime) {
