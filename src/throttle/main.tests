@@ -37,6 +37,16 @@ test "a bad line stops the replay with its number, and no totals" with scenarios
   })
 }
 
+test "a trace whose lines end in CR alone isn't taken for one long comment" with scenarios {
+  with_tool(() => {
+    expect run_command("-i 100", input: "# A short call.\r0 request camera ann\r")
+      == CommandResult {
+        exit_code: 1,
+        stderr: "throttle: line 1: lines have to end with LF or CR LF, and not CR alone\n",
+      }
+  })
+}
+
 test "a missing file or a bad interval exits with 2" with scenarios {
   with_tool(() => {
     expect run_command("-i 100 x")
