@@ -47,6 +47,42 @@ test "a trace whose lines end in CR alone isn't taken for one long comment" with
   })
 }
 
+type LineKind = request | comment | blank
+
+table LineEnding | text: Str {
+  lf             | "\n"
+  cr_lf          | "\r\n"
+  cr             | "\r"
+}
+
+// The replay's proofs start from the entries, so this checks that none goes missing before then.
+test "every request is counted, or else the trace is refused" (
+  lines: List<(LineKind, LineEnding)>,
+  has_last_ending: Bool,
+) with scenarios {
+  var input = ""
+  for number, (kind, ending) in lines {
+    input += match kind {
+      :request => "{number} request camera {number}"
+      :comment => "# {number} request camera {number}"
+      :blank => " "
+    }
+
+    if has_last_ending or number < lines.size - 1 { input += ending.text }
+  }
+
+  requests = lines.count(((kind, _)) => kind == :request)
+  has_lone_cr = lines.any(((_, ending)) => ending == :cr)
+  with_tool(() => {
+    result = run_command("-i 100", input: input)
+    if has_lone_cr and result.exit_code == 1 {
+      expect not result.stdout.contains("total:")
+    } else {
+      expect result.exit_code == 0 and result.stdout.contains("total: {requests} received")
+    }
+  })
+}
+
 test "a missing file or a bad interval exits with 2" with scenarios {
   with_tool(() => {
     expect run_command("-i 100 x")
