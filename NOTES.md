@@ -38,4 +38,5 @@
   happen in the order of their lines.
 - Requests that end together are printed longest wait first, and then by stream and viewer.
 - Names in a trace are UTF-8 words without control characters, and are compared byte for byte.
+- Lines end with LF or CR LF. One with a CR between its words is refused, even if it's a comment.
 - A bad line stops a replay. What was printed stands, and there are no carried lines or totals.

@@ -9,6 +9,7 @@ pub type Event = request(StreamId, ViewerId) | keyframe(StreamId) | leave(Viewer
 pub data Entry { at: Milliseconds, event: Event }
 
 pub table Problem | message: LogLine {
+  lone_cr         | "lines have to end with LF or CR LF, and not CR alone"
   not_utf8        | "the line isn't UTF-8"
   unprintable     | "a name has a control character in it"
   bad_time        | "expected a time in whole milliseconds, from 0 to 10^14"
@@ -18,7 +19,10 @@ pub table Problem | message: LogLine {
 
 // Returns none for a blank line or a comment.
 pub fn parse_line(line: [u8]) -> Entry? {
-  if line.trim_start().starts_with("#") { return none }
+  // Lines that end in CR alone arrive here as one, and a comment would hide all that follow it.
+  content = line.trim()
+  if content.has('\r') { fail Problem.lone_cr }
+  if content.starts_with("#") { return none }
   text = line.utf8() else fail Problem.not_utf8
   words = text.words().list()
   time = try words.first()

@@ -5,6 +5,7 @@ test parse_line {
   " 12\tkeyframe   camera "   => Entry { at: 12, event: :keyframe(camera) }
   "100000000000000 leave ann" => Entry { at: max_ms, event: :leave(ann) }
   "7 leave Zoë#2"             => Entry { at: 7, event: :leave(ViewerId("Zoë#2")) }
+  "7 leave ann\r"             => Entry { at: 7, event: :leave(ann) }
   ""                          => none
   " \t"                       => none
   "  # 5 leave ann"           => none
