@@ -74,6 +74,7 @@ fn replay_trace(options: Options) -> Transcript {
 
   // A bad line is never skipped, and a replay that stops prints no carried lines or totals.
   claim if succeeds { trace.parse_line never failed } else { Replay.finish never called }
+  claim never uses Stdout except [Replay.play, Replay.finish]
 
   input = io.reader_or_stdin(options.trace?.path())
   var replay = Replay(options.interval)
