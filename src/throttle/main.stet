@@ -5,6 +5,7 @@ must only panic explicitly
 
 import cli
 import io
+import /throttler { Throttler }
 import ./account
 import ./replay { IntervalMs, Replay }
 import ./trace
@@ -19,6 +20,9 @@ data Options {
 Options is cli.Cli { interval as "-i --interval MS", trace as "TRACE" }
 
 type BadLine { number: Size, problem: trace.Problem }
+
+// Every tick is made exactly when an interval ends, wherever in the command it's made.
+claim before Throttler.tick(throttler, at) { throttler.next_tick() == at }
 
 // The entries that have been read, in order.
 spec fn entries_read() -> [trace.Entry] {
