@@ -103,14 +103,16 @@ rules are in src/throttle/account.stet, and its format is in transcript.stet bes
   request that was printed for that stream.
 - A line that's refused, as malformed or out of order, stops the replay with no carried lines or
   totals. Once the options are read, the exit code is 0 exactly when the replay finished.
+- It opens the trace that you named, and parses every line that it's given by the standard library's
+  reader, up to the end or to the first that's refused.
 - No trace makes it give the throttler a time that runs backward.
 
 **Checked at run time:** in the library, the interval is positive, and no call's time is earlier
 than the one before. Breaking either is a panic. So is a count that passes 2^56.
 
 **Only tested:**
-- Reading the options, opening the trace, splitting it into lines, and turning each line into an
-  entry or refusing it. So it's only tested that a good trace is accepted and read to its end.
+- Reading the options, splitting the trace into lines, and turning each line into an entry, skipping
+  it or refusing it. So it's only tested that a good trace is accepted, with all of its events.
 - The order of requests that end together with equal waits, and of streams that are sent again
   together. The whole output is compared with a plain model's on generated traces.
 - The error messages, which error gets which exit code, and noticing that output was lost.

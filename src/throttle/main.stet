@@ -36,6 +36,7 @@ spec fn is_at_last_event(replay: Replay) -> Bool {
 
 // This has claims of its own because a closure's loop can't have an invariant about calls.
 fn play_line(edit replay: Replay, line: [u8]) {
+  claim trace.parse_line(line) called
   claim has_printed(old replay.lines(), replay.lines())
   claim if succeeds {
     trace.parse_line never failed and replay.played == old replay.played + entries_read()
@@ -58,6 +59,8 @@ fn play_lines(edit replay: Replay, take input: io.Reader) {
 
   var number: Size = 0
   input.each_line(line => {
+    claim trace.parse_line(line) called  // No line is passed over.
+
     number += 1
     play_line(edit replay, line)
   }) catch trace.Problem(problem) {
@@ -75,6 +78,14 @@ fn replay_trace(options: Options) -> Transcript {
         account.end_of(entries_read()),
       )
   }
+
+  // The input is the trace that was named, and it's read to its end.
+  claim before io.reader_or_stdin(path) { identical(path, options.trace?.path()) }
+  claim if succeeds {
+    io.reader_or_stdin returned _ and io.Reader.each_line returned _
+  }
+
+  claim never uses files except [io.reader_or_stdin, io.Reader.each_line]
 
   // A bad line is never skipped, and a replay that stops prints no carried lines or totals.
   claim if succeeds { trace.parse_line never failed } else { Replay.finish never called }
@@ -95,7 +106,7 @@ fn main() -> u8 {
   claim never uses Stdout except [replay_trace, cli.read, cli.report]
   claim replay_trace.calls.size <= 1
   claim before replay_trace(chosen) {
-    any cli.read<Options>(_, _, _, _, _) returned given { given.interval == chosen.interval }
+    any cli.read<Options>(_, _, _, _, _) returned given { identical(given, chosen) }
   }
 
   claim cli.read failed _ or (result == 0) == (replay_trace returned _)
