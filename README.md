@@ -84,6 +84,8 @@ These hold for one throttler, through any sequence of calls that return:
 - Every call records its time, which the next call's is checked against. No wait is negative.
 - The number of waiting viewers equals the requests received, minus those answered and dropped.
   Closing reports that many. NOTES.md says how a repeated ask is counted.
+- `request`, `keyframe`, `leave`, `tick` and `close` never panic, except by the run-time checks
+  below. So no request is turned away.
 - Reading `next_tick` or a count takes no more steps when there are more streams or viewers.
 
 Calling `tick` on time, and sending what you're told to when you're told to, is up to you.

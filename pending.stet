@@ -23,7 +23,10 @@ pub data Report {
 
 pub fn Pending.new(now: MonotonicTime) -> Pending { Pending { asked_at: now, repeats: 0 } }
 
-pub fn Pending.repeat(edit self) { @repeats += 1 }
+pub fn Pending.repeat(edit self) { count_one(edit @repeats) }
+
+// This panics past 2^56. It's a function so that a claim can allow that panic and no other.
+pub fn count_one(edit count: Size) { count += 1 }
 
 pub fn Pending.finish(
   take self,

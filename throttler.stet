@@ -69,6 +69,7 @@ pub fn Throttler.request(
   now: MonotonicTime,
 ) -> Verdict {
   require now >= @now()
+  claim never panics except [pending.count_one]
   claim @now() == now
   claim (result == :held) == (old @pacer.open).has(stream)
   claim @pacer.history == match result {
@@ -97,6 +98,7 @@ pub fn Throttler.request(
 // A keyframe answers everyone who is waiting on its stream. It doesn't shorten the interval.
 pub fn Throttler.keyframe(edit self, stream: StreamId, now: MonotonicTime) -> List<Report> {
   require now >= @now()
+  claim never panics
   claim @now() == now
   claim every s: StreamId, v: ViewerId {
     @waitlist.wait(s, v) == if s == stream { none } else { (old @waitlist).wait(s, v) }
@@ -115,6 +117,7 @@ pub fn Throttler.keyframe(edit self, stream: StreamId, now: MonotonicTime) -> Li
 // A viewer leaves, which drops its requests on every stream.
 pub fn Throttler.leave(edit self, viewer: ViewerId, now: MonotonicTime) -> List<Report> {
   require now >= @now()
+  claim never panics
   claim @now() == now
   claim every s: StreamId, v: ViewerId {
     @waitlist.wait(s, v) == if v == viewer { none } else { (old @waitlist).wait(s, v) }
@@ -142,6 +145,7 @@ pub fn Throttler.next_tick(self) -> MonotonicTime? {
 // request upstream for each of them now. If the call is late, their new intervals still start now.
 pub fn Throttler.tick(edit self, now: MonotonicTime) -> List<StreamId> {
   require now >= @now()
+  claim never panics
   claim @now() == now
   claim @pacer.history == old @pacer.history + result.map(stream => Sent { stream, at: now })
   claim identical(@waitlist, old @waitlist)
@@ -176,6 +180,7 @@ pub fn Throttler.tick(edit self, now: MonotonicTime) -> List<StreamId> {
 // Ends the throttler, and reports each request that's still waiting as carried.
 pub fn Throttler.close(take self, now: MonotonicTime) -> Handover {
   require now >= @now()
+  claim never panics
   claim every s: StreamId, v: ViewerId {
     times_reported(result.carried, s, v) == if (old @waitlist).wait(s, v) is none { 0 } else { 1 }
   }

@@ -1,7 +1,7 @@
 // Holds each request from when it's received until it's reported, and keeps the totals.
 import maps
 import ./ids { StreamId, ViewerId }
-import ./pending { Ending, Pending, Report }
+import ./pending { Ending, Pending, Report, count_one }
 import ./viewer_index { ViewerIndex }
 
 // A repeat is an ask from a viewer who was already waiting. It isn't counted in `received`.
@@ -105,13 +105,13 @@ pub fn Waitlist.add(edit self, stream: StreamId, viewer: ViewerId, now: Monotoni
   edit viewers = @streams[stream]
   if edit viewers.get(viewer) is some(request) {
     request.repeat()
-    @totals.repeats += 1
+    count_one(edit @totals.repeats)
     return
   }
 
   insert_new(edit viewers, viewer, Pending(now))
   @by_viewer.add(viewer, stream)
-  @totals.received += 1
+  count_one(edit @totals.received)
 }
 
 // Ends every request on the stream as answered.
