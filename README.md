@@ -68,7 +68,8 @@ total: 3 received, 1 answered, 1 dropped, 1 carried, 1 repeated, 2 upstream
 Each line is `TIME request STREAM VIEWER`, `TIME keyframe STREAM` or `TIME leave VIEWER`. Blank lines
 and lines that begin with `#` are skipped. The times and the interval are whole milliseconds, up to
 10^14, and the times can't go backward. A request that's still waiting at the last event is
-`carried`. The exit code is 1 for a bad line, and 2 for a bad option or an unreadable file.
+`carried`. The exit code is 1 for a bad line, and 2 for a bad option or an unreadable file. It's
+101 if the report couldn't be written, as on a full disk, and 141 if its reader went away.
 
 ## What's proved
 These hold for one throttler, through any sequence of calls that return:
@@ -104,7 +105,8 @@ rules are in src/throttle/account.stet, and its format is in transcript.stet bes
 - "rides upstream at" is later than the trace's last event, and one interval after an upstream
   request that was printed for that stream.
 - A line that's refused, as malformed or out of order, stops the replay with no carried lines or
-  totals. Once the options are read, the exit code is 0 exactly when the replay finished.
+  totals. Once the options are read, and unless output is lost, the exit code is 0 exactly when the
+  replay finished.
 - It opens the trace that you named, and parses every line that it's given by the standard library's
   reader, up to the end or to the first that's refused.
 - No trace makes it give the throttler a time that runs backward.

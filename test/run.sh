@@ -33,7 +33,8 @@ cat call.trace | "$PROGRAM" --interval 100 > out
 diff expected out
 
 # A report that can't be written isn't a success.
-if [ -w /dev/full ] && "$PROGRAM" --interval 100 call.trace > /dev/full 2> err; then
-  echo "the lost output wasn't noticed"
-  exit 1
+if [ -w /dev/full ]; then
+  code=0
+  "$PROGRAM" --interval 100 call.trace > /dev/full 2> err || code=$?
+  [ "$code" = 101 ] || { echo "lost output should exit with 101, but gave $code"; exit 1; }
 fi
