@@ -11,6 +11,13 @@
    the requests received, it's shown in that request's report, and the wait runs from the first ask.
 3. **What about a viewer of several streams?** It counts as one waiting viewer for each stream that
    it's waiting on. When it leaves, all of those requests are dropped.
+4. **Must the rules hold from one throttler to the next?** Here they hold for one throttler. A new
+   one knows nothing of a closed one's intervals, so if it's given a carried request 1 ms after that
+   stream was asked for, it sends again. `close` returns the intervals in `last_sent`, for the caller
+   to wait out. The alternative is a call that starts a throttler from another's `Handover`.
+5. **Should a request go upstream by itself when `tick` is overdue?** Here a request that arrives
+   after its stream's interval has ended, but before `tick` is called, is held until that `tick`. So
+   a forwarder that never ticks asks for each stream only once. The alternative is to send it at once.
 
 ## Rules that must always hold
 1. A sender never gets two requests for the same stream less than one interval apart.
@@ -29,14 +36,13 @@
 - A keyframe or a departure doesn't shorten an interval, so a request just after one is held.
 - A keyframe answers only the requests that came before it.
 - A late `tick` sends one request for each stream, and doesn't make up for missed intervals.
-- A request that arrives while `tick` is overdue for its stream is held until that `tick`.
 - `next_tick` gives no time for an interval that would end beyond the clock's range.
 - The throttler never gives up. If a stream is dead, it's asked for until its viewers leave.
 - A keyframe or a departure that nobody was waiting for is ignored. A viewer who left may ask again.
-- A new throttler knows nothing of a closed one's intervals. `close` returns them in `last_sent`.
 - In a replay, an interval that ends at the time of an event ends first. Events with the same time
   happen in the order of their lines.
 - Requests that end together are printed longest wait first, and then by stream and viewer.
-- Names in a trace are UTF-8 words without control characters, and are compared byte for byte.
+- Names in a trace are UTF-8 words, and are compared byte for byte. They can't have control
+  characters, line or paragraph separators, or marks that change the direction of text.
 - Lines end with LF or CR LF. One with a CR between its words is refused, even if it's a comment.
 - A bad line stops a replay. What was printed stands, and there are no carried lines or totals.

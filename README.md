@@ -40,6 +40,9 @@ fn example(start: MonotonicTime) {
 Any call may change `next_tick()`, so read it again after each. `waiting()`, `waiting_on(stream)`
 and `totals()` give the counts.
 
+Nothing is sent for a carried request unless you send it. Ask for its stream one interval after its
+time in `handover.last_sent`, and for no stream that's listed there any sooner.
+
 ## The command
 Build it with `stet build src/throttle/main.stet -o tmp/throttle`. It reads the file that you name,
 or else standard input.
