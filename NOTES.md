@@ -13,11 +13,12 @@
    it's waiting on. When it leaves, all of those requests are dropped.
 4. **Must the rules hold from one throttler to the next?** Here they hold for one throttler. A new
    one knows nothing of a closed one's intervals, so if it's given a carried request 1 ms after that
-   stream was asked for, it sends again. `close` returns the intervals in `last_sent`, for the caller
-   to wait out. The alternative is a call that starts a throttler from another's `Handover`.
+   stream was asked for, it sends again. `close` returns the intervals in `last_sent`, for the
+   caller to wait out. The alternative is a call that starts a throttler from another's `Handover`.
 5. **Should a request go upstream by itself when `tick` is overdue?** Here a request that arrives
-   after its stream's interval has ended, but before `tick` is called, is held until that `tick`. So
-   a forwarder that never ticks asks for each stream only once. The alternative is to send it at once.
+   after its stream's interval has ended, but before `tick` is called, is held until that `tick`.
+   So a forwarder that never ticks asks for each stream only once. The alternative is to send such a
+   request at once.
 
 ## Rules that must always hold
 1. A sender never gets two requests for the same stream less than one interval apart.

@@ -27,7 +27,8 @@ pub fn use_the_rest(interval: Interval, start: MonotonicTime) {
   handover: Handover = throttler.close(start + 5ms)
   report: Report = handover.carried[0]
   ending: Ending = report.ending
-  Console.print("{report.stream} {ending.name}, sent at start: {handover.last_sent[camera] == start}")
+  sent_at = handover.last_sent[camera]
+  Console.print("{report.stream} {ending.name}, sent at start: {sent_at == start}")
 }
 END
 
