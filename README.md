@@ -90,7 +90,6 @@ These hold for one throttler, through any sequence of calls that return:
   Closing reports that many. NOTES.md says how a repeated ask is counted.
 - `request`, `keyframe`, `leave`, `tick` and `close` never panic, except by the run-time checks
   below. So no request is turned away.
-- Reading `next_tick` or a count takes no more steps when there are more streams or viewers.
 
 Calling `tick` on time, and sending what you're told to when you're told to, is up to you.
 
@@ -123,4 +122,5 @@ than the one before. Breaking either is a panic. So is a count that passes 2^56.
 - The order of requests that end together with equal waits, and of streams that are sent again
   together. The whole output is compared with a plain model's on generated traces.
 - The error messages, which error gets which exit code, and noticing that output was lost.
-- That long traces are replayed quickly.
+- That long traces are replayed quickly, and that reading `next_tick` or a count stays quick with
+  many streams and viewers.

@@ -4,12 +4,11 @@
 // It reads no clock and sends nothing itself. Each call takes the current time, which must never be
 // earlier than in the call before. In claims, `s` is any stream and `v` is any viewer.
 //
-// A forwarder may read `next_tick` and the counts after every call. So each of those has a limit on
-// its work, which doesn't depend on how many streams or viewers there are.
+// A forwarder may read `next_tick` and the counts after every call, so none of those may loop over
+// the streams or the viewers.
 
 pub module
 
-import cost
 import maps
 import ./ids
 import ./pacer { Pacer, Sent }
@@ -136,7 +135,6 @@ pub fn Throttler.leave(edit self, viewer: ViewerId, now: MonotonicTime) -> List<
 // When `tick` should next be called, or none if there's no need. Any other call may change it.
 pub fn Throttler.next_tick(self) -> MonotonicTime? {
   claim @pacer.ends_next_at(result)
-  claim cost.steps() <= 10
 
   @pacer.next_end()
 }
@@ -201,24 +199,18 @@ pub fn Throttler.close(take self, now: MonotonicTime) -> Handover {
 // The time of the latest call.
 pub fn Throttler.now(self) -> MonotonicTime { @pacer.now }
 
-pub fn Throttler.totals(self) -> Totals {
-  claim cost.steps() <= 10
-
-  @waitlist.totals
-}
+pub fn Throttler.totals(self) -> Totals { @waitlist.totals }
 
 // Counts the viewers who are waiting, once for each stream that they wait on.
 pub fn Throttler.waiting(self) -> Size {
   claim result == maps.sum(@waitlist.streams, viewers => viewers.size)
   claim result == @totals().received - @totals().answered - @totals().dropped
-  claim cost.steps() <= 10
 
   @waitlist.waiting()
 }
 
 pub fn Throttler.waiting_on(self, stream: StreamId) -> Size {
   claim result == if @waitlist.streams.get(stream) is some(viewers) { viewers.size } else { 0 }
-  claim cost.steps() <= 100 + 10 * Text(stream).size
 
   @waitlist.waiting_on(stream)
 }

@@ -96,14 +96,18 @@ test "closing hands over the waiting requests, and the intervals that are still 
   }
 }
 
-test "a forwarder with many streams can read the number waiting after every request" {
+// If any of these reads looped over the streams or the viewers, this would run out of time.
+test "a busy forwarder can read the timer and the counts after every request" {
   var throttler = Throttler(100ms)
   for n in 1..=200_000 {
     _ = throttler.request(StreamId("{n}"), ann, at(0))
-    expect throttler.waiting() == n
+    _ = throttler.request(camera, ViewerId("{n}"), at(0))
+    expect throttler.waiting() == 2 * n and throttler.totals().received == 2 * n
+    expect throttler.waiting_on(camera) == n
+    expect throttler.next_tick() == at(100)
   }
 
-  expect throttler.close(at(0)).carried.size == 200_000
+  expect throttler.close(at(0)).carried.size == 400_000
 }
 
 type Method = request | keyframe | leave | tick | close
