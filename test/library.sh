@@ -29,6 +29,10 @@ pub fn use_the_rest(interval: Interval, start: MonotonicTime) {
   ending: Ending = report.ending
   sent_at = handover.last_sent[camera]
   Console.print("{report.stream} {ending.name}, sent at start: {sent_at == start}")
+
+  // These patterns name every field, so a field added to either type would break such a forwarder.
+  Handover { carried: _, last_sent: _ } = handover
+  Totals { received: _, answered: _, dropped: _, repeats: _ } = totals
 }
 END
 
