@@ -10,7 +10,7 @@ test "a stream is refused until its interval has ended, to the microsecond" {
   expect not pacer.try_send(camera)
 
   pacer.advance(at(100))
-  expect pacer.close_ended() == camera
+  expect pacer.close_ended() == (camera, 100ms)
   expect pacer.try_send(camera)
 }
 
@@ -23,9 +23,9 @@ test "each stream has its own interval, and they end oldest first" {
   expect pacer.next_end() == at(100)
 
   pacer.advance(at(500))
-  expect pacer.close_ended() == screen
+  expect pacer.close_ended() == (screen, 100ms)
   expect pacer.next_end() == at(130)
-  expect pacer.close_ended() == camera
+  expect pacer.close_ended() == (camera, 100ms)
   expect pacer.close_ended() is none
 }
 
@@ -35,4 +35,45 @@ test "an interval isn't cut short by the end of the clock's range" {
   expect pacer.try_send(camera)
   pacer.advance(MonotonicTime.distant_future())
   expect pacer.close_ended() is none
+}
+
+test "a back-off's gap ends after later ones that are shorter" {
+  var pacer = Pacer(100ms)
+  expect pacer.try_send(screen, back_off: 400ms)
+  expect pacer.try_send(camera)
+  expect pacer.next_end() == at(100)
+
+  pacer.advance(at(400) - 1us)
+  expect pacer.close_ended() == (camera, 100ms)
+  expect pacer.close_ended() is none
+  expect not pacer.try_send(screen)
+  expect pacer.next_end() == at(400)
+}
+
+test "gaps that end together close in the order in which they were opened" {
+  var pacer = Pacer(100ms)
+  expect pacer.try_send(StreamId("z"), back_off: 200ms)
+  pacer.advance(at(100))
+  expect pacer.try_send(StreamId("y"))
+  expect pacer.try_send(StreamId("x"), back_off: 800ms)
+  expect pacer.try_send(StreamId("w"))
+  pacer.end_back_off(StreamId("x"))
+
+  pacer.advance(at(200))
+  for name in ["z", "y", "x", "w"] { expect pacer.close_ended()?.0 == StreamId(name) }
+}
+
+test "ending a back-off leaves what remains of one interval, to the microsecond" {
+  var pacer = Pacer(100ms)
+  expect pacer.try_send(camera, back_off: 400ms)
+  expect pacer.try_send(screen, back_off: 400ms)
+
+  pacer.advance(at(100) - 1us)
+  pacer.end_back_off(camera)
+  expect not pacer.try_send(camera)
+  expect pacer.next_end() == at(100)
+
+  pacer.advance(at(100))
+  pacer.end_back_off(screen)
+  expect pacer.try_send(screen)
 }

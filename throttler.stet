@@ -76,7 +76,7 @@ pub fn Throttler.request(
     :held => old @pacer.history
   }
 
-  claim every s, began in @pacer.open { began == now or (old @pacer.open).get(s) == began }
+  claim every s, gap in @pacer.open { gap.began == now or (old @pacer.open).get(s) == gap }
   claim @waitlist.wait(stream, viewer) == after_ask((old @waitlist).wait(stream, viewer), now)
   claim every s: StreamId, v: ViewerId {
     (s == stream and v == viewer) or @waitlist.wait(s, v) == (old @waitlist).wait(s, v)
@@ -159,14 +159,14 @@ pub fn Throttler.tick(edit self, now: MonotonicTime) -> List<StreamId> {
   }
 
   // No interval that has ended is left open, to hold back a later request.
-  claim every _, began in @pacer.open { now - began < @pacer.interval }
+  claim every _, gap in @pacer.open { now - gap.began < gap.length }
 
   // A timer that follows `next_tick` never spins.
   claim if @next_tick() is some(due) { due > now }
 
   @pacer.advance(now)
   var resend = List<StreamId>()
-  while @pacer.close_ended() is some(stream) {
+  while @pacer.close_ended() is some((stream, _)) {
     decreases @pacer.ended_count()
 
     if @waitlist.waiting_on(stream) > 0 and @pacer.try_send(stream) { resend.push(stream) }
@@ -188,12 +188,13 @@ pub fn Throttler.close(take self, now: MonotonicTime) -> Handover {
     report.waited >= 0s and result.last_sent.has(report.stream)
   }
 
-  claim result.last_sent == old @pacer.open
+  claim every s: StreamId { result.last_sent.get(s) == (old @pacer.open).get(s)?.began }
   claim result.carried.size
     == old @totals().received - old @totals().answered - old @totals().dropped
 
   Throttler { pacer, waitlist } = take self
-  Handover { carried: waitlist.close(now), last_sent: pacer.open }
+  last_sent = Map.of_pairs(pacer.open.map((stream, gap) => (stream, gap.began)))
+  Handover { carried: waitlist.close(now), last_sent }
 }
 
 // The time of the latest call.

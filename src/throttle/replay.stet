@@ -32,9 +32,7 @@ pub type Replay {
   claim ask_count(@played) == @throttler.totals().received + @throttler.totals().repeats
 
   // No tick is overdue.
-  claim every _, began in @throttler.pacer.open {
-    @throttler.now() - began < @throttler.pacer.interval
-  }
+  claim every _, gap in @throttler.pacer.open { @throttler.now() - gap.began < gap.length }
 
   // The totals count the reports that have been printed. The rest are left for `finish`.
   claim count_ended(@transcript.lines, :answered) == @throttler.totals().answered
@@ -44,7 +42,7 @@ pub type Replay {
 
   // Every time is one that a trace could have, so printing it loses nothing, and no sum clamps.
   claim fits_a_trace(@throttler.pacer.interval) and fits_a_trace(@throttler.now() - origin)
-  claim every _, began in @throttler.pacer.open { fits_a_trace(began - origin) }
+  claim every _, gap in @throttler.pacer.open { fits_a_trace(gap.began - origin) }
 
   claim every method { @throttler.pacer.interval == old @throttler.pacer.interval }
 
@@ -94,7 +92,7 @@ pub fn Replay.play(edit self, entry: Entry) {
 
 fn Replay.apply(edit self, entry: Entry, now: MonotonicTime) {
   proved require now >= @throttler.now() and now == origin + entry.at * 1ms
-  proved require every _, began in @throttler.pacer.open { now - began < @throttler.pacer.interval }
+  proved require every _, gap in @throttler.pacer.open { now - gap.began < gap.length }
   claim @throttler.now() == now and @played == old @played + [entry]
   claim has_printed(old @lines(), @lines())
   claim every s: StreamId, v: ViewerId {
@@ -142,14 +140,14 @@ fn Replay.tick_until(edit self, now: MonotonicTime) {
   proved require now >= @throttler.now() and fits_a_trace(now - origin)
   claim before Throttler.tick(throttler, at) { throttler.next_tick() == at }
   claim @throttler.now() <= now
-  claim every _, began in @throttler.pacer.open { now - began < @throttler.pacer.interval }
+  claim every _, gap in @throttler.pacer.open { now - gap.began < gap.length }
   claim identical(@throttler.waitlist, old @throttler.waitlist) and @played == old @played
   claim has_printed(old @lines(), @lines())
   claim every line in added(old @lines(), @lines()) { line is :upstream(_) }
 
   while @throttler.next_tick() is some(due) and due <= now {
     invariant fits_a_trace(@throttler.now() - origin)
-    invariant every _, began in @throttler.pacer.open { fits_a_trace(began - origin) }
+    invariant every _, gap in @throttler.pacer.open { fits_a_trace(gap.began - origin) }
     invariant has_printed(old @lines(), @lines())
     invariant every i in old @lines().size..@lines().size { @lines()[i] is :upstream(_) }
 
