@@ -59,11 +59,20 @@ pub type Pacer {
   // So this count can't overflow.
   claim @turns <= @open.count((_, gap) => gap.began == @now)
 
+// When the gap ends, or none if there's no such time on the clock.
+pub fn Gap.end(self) -> MonotonicTime? { time_of(micros_of(@began) + @length.micros()) }
+
 fn slot_of(stream: StreamId, gap: Gap) -> Slot {
   Slot { end: micros_of(gap.began) + gap.length.micros(), began: gap.began, turn: gap.turn, stream }
 }
 
 fn micros_of(time: MonotonicTime) -> Int { (time - MonotonicTime.distant_past()).micros() }
+
+fn time_of(micros: Int) -> MonotonicTime? {
+  // The sum would clamp to an earlier time.
+  if micros > micros_of(MonotonicTime.distant_future()) { return none }
+  MonotonicTime.distant_past() + micros * 1us
+}
 
 // No two requests for the same stream are less than one interval apart.
 pub spec fn is_spaced(history: [Sent], interval: Duration) -> Bool {
@@ -150,9 +159,5 @@ pub fn Pacer.close_ended(edit self) -> (StreamId, Duration)? {
 pub fn Pacer.next_end(self) -> MonotonicTime? {
   claim @ends_next_at(result)
 
-  end = try @timetable.first_end()
-
-  // The sum would clamp to a time at which the gap hasn't ended.
-  if end > micros_of(MonotonicTime.distant_future()) { return none }
-  MonotonicTime.distant_past() + end * 1us
+  time_of(try @timetable.first_end())
 }

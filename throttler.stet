@@ -13,6 +13,7 @@ import maps
 import ./ids
 import ./pacer { Pacer, Sent }
 import ./pending
+import ./stalls { Stalls }
 import ./waitlist { Waitlist, after_ask, reports_each_once, times_reported }
 
 // The other modules are private, so callers get their types from here.
@@ -22,10 +23,18 @@ pub type Interval = pacer.Interval
 pub type Ending = pending.Ending
 pub type Report = pending.Report
 pub type Totals = waitlist.Totals
+pub type StallAfter = stalls.StallAfter
+pub type StallEnding = stalls.StallEnding
+pub type StallChange = stalls.StallChange
+pub type Notice = stalls.Notice
 
 // It holds the waiting requests' tokens, so it can't be discarded. End it with `close`.
 // The command can read its fields, so that the replay's claims can build on the ones here.
-pub type Throttler { internal readonly pacer: Pacer, internal readonly waitlist: Waitlist }
+pub type Throttler {
+  internal readonly pacer: Pacer,
+  internal readonly waitlist: Waitlist,
+  internal readonly stalls: Stalls,
+}
   // Whoever waits has an interval open, at whose end `tick` will ask again.
   claim every stream, _ in @waitlist.streams { @pacer.open.has(stream) }
 
@@ -52,12 +61,25 @@ pub data Handover {
   last_sent: Map<StreamId, MonotonicTime>,
 }
 
-pub fn Throttler.new(interval: Interval) -> Throttler {
+// What `close_with_stalls` returns. It's a type of its own because a field added to Handover would
+// break the forwarders that take one apart.
+pub data Closing {
+  handover: Handover,
+  // When each stream in `handover.last_sent` is next due upstream, unless that's beyond the clock's
+  // range.
+  due: Map<StreamId, MonotonicTime>,
+  // The notices that hadn't been taken, and then one for each stall that's left unresolved.
+  notices: List<Notice>,
+}
+
+// `stall_after` turns stalls on. A stream then stalls if someone still waits on it at the end of an
+// interval, after that many upstream requests.
+pub fn Throttler.new(interval: Interval, stall_after: StallAfter? = none) -> Throttler {
   claim result.pacer.interval == interval and result.pacer.history == []
   claim result.waitlist.streams.is_empty() and result.totals() == Totals {}
   claim result.now() == MonotonicTime.distant_past()
 
-  Throttler { pacer: Pacer(interval), waitlist: Waitlist() }
+  Throttler { pacer: Pacer(interval), waitlist: Waitlist(), stalls: Stalls(stall_after) }
 }
 
 // A viewer asks for a keyframe. It waits from now on, whatever the verdict.
@@ -91,7 +113,9 @@ pub fn Throttler.request(
 
   @pacer.advance(now)
   @waitlist.add(stream, viewer, now)
-  if @pacer.try_send(stream) { :send_upstream } else { :held }
+  if not @pacer.try_send(stream) { return :held }
+  @stalls.count_send(stream, 1, now)
+  :send_upstream
 }
 
 // A keyframe answers everyone who is waiting on its stream. It doesn't shorten the interval.
@@ -110,6 +134,7 @@ pub fn Throttler.keyframe(edit self, stream: StreamId, now: MonotonicTime) -> Li
   claim @pacer.history == old @pacer.history
 
   @pacer.advance(now)
+  @stalls.forget(stream, :recovered, now)
   @waitlist.answer(stream, now)
 }
 
@@ -129,7 +154,14 @@ pub fn Throttler.leave(edit self, viewer: ViewerId, now: MonotonicTime) -> List<
   claim @pacer.history == old @pacer.history
 
   @pacer.advance(now)
-  @waitlist.drop_viewer(viewer, now)
+  reports = @waitlist.drop_viewer(viewer, now)
+  if @stalls.stall_after is not none {
+    for stream in reports.map(report => report.stream).sorted() {
+      if @waitlist.waiting_on(stream) == 0 { @stalls.forget(stream, :deserted, now) }
+    }
+  }
+
+  reports
 }
 
 // When `tick` should next be called, or none if there's no need. Any other call may change it.
@@ -169,32 +201,60 @@ pub fn Throttler.tick(edit self, now: MonotonicTime) -> List<StreamId> {
   while @pacer.close_ended() is some((stream, _)) {
     decreases @pacer.ended_count()
 
-    if @waitlist.waiting_on(stream) > 0 and @pacer.try_send(stream) { resend.push(stream) }
+    waiting = @waitlist.waiting_on(stream)
+    if waiting == 0 { continue }
+    @stalls.count_send(stream, waiting, now)
+    if @pacer.try_send(stream) { resend.push(stream) }
   }
 
   resend
 }
 
-// Ends the throttler, and reports each request that's still waiting as carried.
+// Returns the notices of the stalls that have begun or ended since this was last called, in order.
+// `tick`, `keyframe` and `leave` can add to them.
+pub fn Throttler.take_notices(edit self) -> List<Notice> { @stalls.take_notices() }
+
+pub fn Throttler.is_stalled(self, stream: StreamId) -> Bool { @stalls.since.has(stream) }
+
+// Ends the throttler, and reports each request that's still waiting as carried. If stalls are on,
+// call `close_with_stalls` instead, since a Handover has no room for the last notices.
 pub fn Throttler.close(take self, now: MonotonicTime) -> Handover {
+  require now >= @now() and @stalls.stall_after is none
+  claim never panics
+  claim (old self).hands_over(result, now)
+
+  @close_with_stalls(now).handover
+}
+
+// Closes a throttler whose stalls are on or off, and reports each stall that's left as unresolved.
+pub fn Throttler.close_with_stalls(take self, now: MonotonicTime) -> Closing {
   require now >= @now()
   claim never panics
-  claim every s: StreamId, v: ViewerId {
-    times_reported(result.carried, s, v) == if (old @waitlist).wait(s, v) is none { 0 } else { 1 }
+  claim (old self).hands_over(result.handover, now)
+
+  Throttler { pacer, waitlist, stalls } = take self
+  var last_sent = Map<StreamId, MonotonicTime>(), due = Map<StreamId, MonotonicTime>()
+  for stream, gap in pacer.open {
+    last_sent[stream] = gap.began
+    if gap.end() is some(end) { due[stream] = end }
   }
 
-  claim (old @waitlist).ended_as(result.carried, :carried, now)
-  claim every report in result.carried {
-    report.waited >= 0s and result.last_sent.has(report.stream)
+  handover = Handover { carried: waitlist.close(now), last_sent }
+  Closing { handover, due, notices: stalls.close(now) }
+}
+
+// The handover reports each waiting request once, as carried at `now`, and lists every open gap.
+internal spec fn Throttler.hands_over(self, handover: Handover, now: MonotonicTime) -> Bool {
+  Handover { carried, last_sent } = handover
+  has_each_once = every s: StreamId, v: ViewerId {
+    times_reported(carried, s, v) == if @waitlist.wait(s, v) is none { 0 } else { 1 }
   }
 
-  claim every s: StreamId { result.last_sent.get(s) == (old @pacer.open).get(s)?.began }
-  claim result.carried.size
-    == old @totals().received - old @totals().answered - old @totals().dropped
-
-  Throttler { pacer, waitlist } = take self
-  last_sent = Map.of_pairs(pacer.open.map((stream, gap) => (stream, gap.began)))
-  Handover { carried: waitlist.close(now), last_sent }
+  has_each_once
+    and @waitlist.ended_as(carried, :carried, now)
+    and carried.size == @totals().received - @totals().answered - @totals().dropped
+    and (every report in carried { report.waited >= 0s and last_sent.has(report.stream) })
+    and (every s: StreamId { last_sent.get(s) == @pacer.open.get(s)?.began })
 }
 
 // The time of the latest call.

@@ -96,6 +96,71 @@ test "closing hands over the waiting requests, and the intervals that are still 
   }
 }
 
+fn stalled(stream: StreamId, ms: Int, waiting: Size) -> Notice {
+  Notice { stream, at: at(ms), change: :stalled(waiting) }
+}
+
+fn ended(stream: StreamId, ms: Int, ending: StallEnding, lasted: Duration) -> Notice {
+  Notice { stream, at: at(ms), change: :ended(ending, lasted) }
+}
+
+test "a stream stalls once after its requests go unanswered, and may stall again later" {
+  var throttler = Throttler(100ms, stall_after: 2)
+  expect throttler.request(camera, ann, at(0)) == :send_upstream
+  expect throttler.request(camera, bob, at(10)) == :held
+  expect throttler.tick(at(100)) == [camera] and not throttler.is_stalled(camera)
+  expect throttler.tick(at(200)) == [camera] and throttler.is_stalled(camera)
+  expect throttler.take_notices() == [stalled(camera, 200, 2)]
+  expect throttler.tick(at(300)) == [camera] and throttler.take_notices() == []
+
+  expect throttler.keyframe(camera, at(350)).size == 2 and not throttler.is_stalled(camera)
+  expect throttler.take_notices() == [ended(camera, 350, :recovered, 150ms)]
+
+  // The request at 300 was for others, so Ann's count starts at 400.
+  expect throttler.request(camera, ann, at(360)) == :held
+  for ms in [400, 500, 600] { expect throttler.tick(at(ms)) == [camera] }
+  expect throttler.close_with_stalls(at(610)).notices
+    == [stalled(camera, 600, 1), ended(camera, 610, :unresolved, 10ms)]
+}
+
+test "a stall is deserted by its last viewer, and stalls that end together go in byte order" {
+  (accented, capital) = (StreamId("écran"), StreamId("Zoom"))
+  var throttler = Throttler(100ms, stall_after: 1)
+  for stream in [accented, screen, camera, capital] { _ = throttler.request(stream, ann, at(0)) }
+  _ = throttler.request(camera, bob, at(0))
+  expect throttler.tick(at(100)).size == 4 and throttler.take_notices().size == 4
+
+  expect throttler.leave(ann, at(150)).size == 4
+  expect throttler.take_notices()
+    == [capital, screen, accented].map(stream => ended(stream, 150, :deserted, 50ms))
+  expect throttler.close_with_stalls(at(160)).notices == [ended(camera, 160, :unresolved, 60ms)]
+}
+
+test "with stalls off, a dead stream gives no notices" {
+  var throttler = Throttler(100ms)
+  expect throttler.request(camera, ann, at(0)) == :send_upstream
+  for n in 1..=50 { expect throttler.tick(at(n * 100)) == [camera] }
+  expect not throttler.is_stalled(camera) and throttler.take_notices() == []
+  closing = throttler.close_with_stalls(at(5000))
+  expect closing.notices == [] and closing.due == Map.of_pairs([(camera, at(5100))])
+}
+
+test "a carried request has no due time if that's beyond the clock's range" {
+  end = MonotonicTime.distant_future()
+  var throttler = Throttler(100ms)
+  expect throttler.request(camera, ann, end - 100ms) == :send_upstream
+  expect throttler.request(screen, ann, end - 100ms + 1us) == :send_upstream
+  expect throttler.close_with_stalls(end).due == Map.of_pairs([(camera, end)])
+}
+
+fn open_and_close(stall_after: StallAfter?) { _ = Throttler(100ms, stall_after).close(at(0)) }
+
+test "a plain close with stalls on is the caller's bug, since it would lose notices" {
+  open_and_close(none)
+  sim.allow_panics(1)
+  expect tasks.isolated(() => open_and_close(1)) fails
+}
+
 // If any of these reads looped over the streams or the viewers, this would run out of time.
 test "a busy forwarder can read the timer and the counts after every request" {
   var throttler = Throttler(100ms)
