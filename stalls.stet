@@ -1,4 +1,5 @@
-// Decides when a stream has stalled, and holds the notices until the forwarder takes them.
+// Decides when a stream has stalled and how far to back off, and holds the notices until the
+// forwarder takes them.
 import ./ids { StreamId }
 
 pub type StallAfter = Int where 1 <= it <= 1_000_000
@@ -16,6 +17,7 @@ pub data Notice { stream: StreamId, at: MonotonicTime, change: StallChange }
 
 pub type Stalls {
   pub readonly stall_after: StallAfter?,  // This is none if stalls are off.
+  pub readonly max_interval: Duration,
   // Each stream's upstream requests since it last had nobody waiting, up to `stall_after`.
   pub readonly sends: Map<StreamId, Size> = Map(),
   // When each stalled stream stalled.
@@ -23,7 +25,9 @@ pub type Stalls {
   pub readonly notices: List<Notice> = [],
 }
 
-pub fn Stalls.new(stall_after: StallAfter?) -> Stalls { Stalls { stall_after } }
+pub fn Stalls.new(stall_after: StallAfter?, max_interval: Duration) -> Stalls {
+  Stalls { stall_after, max_interval }
+}
 
 // Counts an upstream request, and stalls its stream if enough have gone unanswered before it.
 pub fn Stalls.count_send(edit self, stream: StreamId, waiting: Size, now: MonotonicTime) {
@@ -35,6 +39,11 @@ pub fn Stalls.count_send(edit self, stream: StreamId, waiting: Size, now: Monoto
     @since[stream] = now
     @notices.push(Notice { stream, at: now, change: :stalled(waiting) })
   }
+}
+
+// The gap that follows one of this length, or none if the stream isn't stalled.
+pub fn Stalls.back_off(self, stream: StreamId, last_gap: Duration) -> Duration? {
+  if @since.has(stream) { min(last_gap * 2, @max_interval) } else { none }
 }
 
 // Forgets a stream that nobody waits on any more, and ends its stall if it has one.

@@ -28,6 +28,8 @@ pub type StallEnding = stalls.StallEnding
 pub type StallChange = stalls.StallChange
 pub type Notice = stalls.Notice
 
+const max_interval_limit = 100_000_000_000_000ms
+
 // It holds the waiting requests' tokens, so it can't be discarded. End it with `close`.
 // The command can read its fields, so that the replay's claims can build on the ones here.
 pub type Throttler {
@@ -35,7 +37,7 @@ pub type Throttler {
   internal readonly waitlist: Waitlist,
   internal readonly stalls: Stalls,
 }
-  // Whoever waits has an interval open, at whose end `tick` will ask again.
+  // Whoever waits has a gap open, at whose end `tick` will ask again.
   claim every stream, _ in @waitlist.streams { @pacer.open.has(stream) }
 
   // Nobody began to wait in the future, so no report has a negative wait.
@@ -56,8 +58,8 @@ pub type Verdict =
 pub data Handover {
   // The requests that were still waiting. Each rides on its stream's next upstream request.
   carried: List<Report>,
-  // When each stream with an open interval was last asked for. That includes every carried
-  // request's stream, whose next upstream request is due one interval later.
+  // When each stream with an open gap was last asked for. That includes every carried request's
+  // stream, whose next upstream request is due one interval later, unless it's stalled.
   last_sent: Map<StreamId, MonotonicTime>,
 }
 
@@ -73,13 +75,26 @@ pub data Closing {
 }
 
 // `stall_after` turns stalls on. A stream then stalls if someone still waits on it at the end of an
-// interval, after that many upstream requests.
-pub fn Throttler.new(interval: Interval, stall_after: StallAfter? = none) -> Throttler {
+// interval, after that many upstream requests. While it's stalled, each gap between its requests is
+// twice the last, up to `max_interval`, which defaults to the interval.
+pub fn Throttler.new(
+  interval: Interval,
+  stall_after: StallAfter? = none,
+  max_interval: Duration? = none,
+) -> Throttler {
+  require if max_interval is some(longest) {
+    stall_after is not none and interval <= longest <= max_interval_limit
+  }
+
   claim result.pacer.interval == interval and result.pacer.history == []
   claim result.waitlist.streams.is_empty() and result.totals() == Totals {}
   claim result.now() == MonotonicTime.distant_past()
 
-  Throttler { pacer: Pacer(interval), waitlist: Waitlist(), stalls: Stalls(stall_after) }
+  Throttler {
+    pacer: Pacer(interval),
+    waitlist: Waitlist(),
+    stalls: Stalls(stall_after, max_interval else interval),
+  }
 }
 
 // A viewer asks for a keyframe. It waits from now on, whatever the verdict.
@@ -118,7 +133,8 @@ pub fn Throttler.request(
   :send_upstream
 }
 
-// A keyframe answers everyone who is waiting on its stream. It doesn't shorten the interval.
+// A keyframe answers everyone who is waiting on its stream. It ends a stall and its back-off, but
+// the next upstream request still waits until one interval after the last.
 pub fn Throttler.keyframe(edit self, stream: StreamId, now: MonotonicTime) -> List<Report> {
   require now >= @now()
   claim never panics
@@ -134,7 +150,7 @@ pub fn Throttler.keyframe(edit self, stream: StreamId, now: MonotonicTime) -> Li
   claim @pacer.history == old @pacer.history
 
   @pacer.advance(now)
-  @stalls.forget(stream, :recovered, now)
+  forget(edit @pacer, edit @stalls, stream, :recovered)
   @waitlist.answer(stream, now)
 }
 
@@ -157,11 +173,17 @@ pub fn Throttler.leave(edit self, viewer: ViewerId, now: MonotonicTime) -> List<
   reports = @waitlist.drop_viewer(viewer, now)
   if @stalls.stall_after is not none {
     for stream in reports.map(report => report.stream).sorted() {
-      if @waitlist.waiting_on(stream) == 0 { @stalls.forget(stream, :deserted, now) }
+      if @waitlist.waiting_on(stream) == 0 { forget(edit @pacer, edit @stalls, stream, :deserted) }
     }
   }
 
   reports
+}
+
+// Nobody waits on the stream any more, which ends any stall and its back-off.
+fn forget(edit pacer: Pacer, edit stalls: Stalls, stream: StreamId, ending: StallEnding) {
+  if stalls.since.has(stream) { pacer.end_back_off(stream) }
+  stalls.forget(stream, ending, pacer.now)
 }
 
 // When `tick` should next be called, or none if there's no need. Any other call may change it.
@@ -171,8 +193,8 @@ pub fn Throttler.next_tick(self) -> MonotonicTime? {
   @pacer.next_end()
 }
 
-// Closes the intervals that have ended, and returns the streams that someone still waits on. Send a
-// request upstream for each of them now. If the call is late, their new intervals still start now.
+// Closes the gaps that have ended, and returns the streams that someone still waits on. Send a
+// request upstream for each of them now. If the call is late, their new gaps still start now.
 pub fn Throttler.tick(edit self, now: MonotonicTime) -> List<StreamId> {
   require now >= @now()
   claim never panics
@@ -183,14 +205,15 @@ pub fn Throttler.tick(edit self, now: MonotonicTime) -> List<StreamId> {
 
   // Nobody waits unheard, and no sender is bothered for nobody.
   claim every stream, _ in @waitlist.streams {
-    @pacer.history.any(sent => sent.stream == stream and now - sent.at < @pacer.interval)
+    limit = if @is_stalled(stream) { @stalls.max_interval } else { @pacer.interval }
+    @pacer.history.any(sent => sent.stream == stream and now - sent.at < limit)
   }
 
   claim every stream in result {
     any v: ViewerId { @waitlist.wait(stream, v) is not none }
   }
 
-  // No interval that has ended is left open, to hold back a later request.
+  // No gap that has ended is left open, to hold back a later request.
   claim every _, gap in @pacer.open { now - gap.began < gap.length }
 
   // A timer that follows `next_tick` never spins.
@@ -198,13 +221,13 @@ pub fn Throttler.tick(edit self, now: MonotonicTime) -> List<StreamId> {
 
   @pacer.advance(now)
   var resend = List<StreamId>()
-  while @pacer.close_ended() is some((stream, _)) {
+  while @pacer.close_ended() is some((stream, last_gap)) {
     decreases @pacer.ended_count()
 
     waiting = @waitlist.waiting_on(stream)
     if waiting == 0 { continue }
     @stalls.count_send(stream, waiting, now)
-    if @pacer.try_send(stream) { resend.push(stream) }
+    if @pacer.try_send(stream, @stalls.back_off(stream, last_gap)) { resend.push(stream) }
   }
 
   resend

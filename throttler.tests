@@ -136,6 +136,80 @@ test "a stall is deserted by its last viewer, and stalls that end together go in
   expect throttler.close_with_stalls(at(160)).notices == [ended(camera, 160, :unresolved, 60ms)]
 }
 
+test "a late tick counts once, and a recovery shrinks the gap to one interval" {
+  var throttler = Throttler(100ms, stall_after: 2, max_interval: 500ms)
+  expect throttler.request(camera, ann, at(0)) == :send_upstream
+  expect throttler.tick(at(1000)) == [camera] and throttler.take_notices() == []
+  expect throttler.next_tick() == at(1100)
+
+  expect throttler.tick(at(1100)) == [camera]
+  expect throttler.take_notices() == [stalled(camera, 1100, 1)] and throttler.is_stalled(camera)
+  expect throttler.next_tick() == at(1300)
+
+  expect throttler.keyframe(camera, at(1150)) == [report(camera, ann, :answered, 1150ms)]
+  expect throttler.take_notices() == [ended(camera, 1150, :recovered, 50ms)]
+  expect not throttler.is_stalled(camera) and throttler.next_tick() == at(1200)
+
+  expect throttler.request(camera, bob, at(1160)) == :held
+  closing = throttler.close_with_stalls(at(1170))
+  expect closing.handover.carried == [report(camera, bob, :carried, 10ms)]
+  expect closing.due[camera] == at(1200) and closing.notices == []
+}
+
+test "a request after a stall goes at once if an interval has passed, even if a tick is overdue" {
+  var throttler = Throttler(100ms, stall_after: 1, max_interval: each(100ms, 500ms))
+  expect throttler.request(camera, ann, at(0)) == :send_upstream
+  expect throttler.tick(at(100)) == [camera]
+
+  now = at(each(200, 1000))
+  reports = if each(true, false) {
+    throttler.keyframe(camera, now)
+  } else {
+    throttler.leave(ann, now)
+  }
+
+  expect reports.size == 1 and throttler.next_tick() is none
+  expect throttler.request(camera, bob, now) == :send_upstream
+  expect throttler.close_with_stalls(now).due[camera] == now + 100ms
+}
+
+test "the gap doubles all the way to the largest maximum" {
+  longest = 100_000_000_000_000ms
+  var throttler = Throttler(1us, stall_after: 1, max_interval: longest), gap = 1us
+  expect throttler.request(camera, ann, at(0)) == :send_upstream
+  for _ in 0..60 {
+    due = throttler.now() + gap
+    expect throttler.next_tick() == due and throttler.tick(due) == [camera]
+    gap = min(gap + gap, longest)
+  }
+
+  expect gap == longest
+  expect throttler.close_with_stalls(MonotonicTime.distant_future()).notices.size == 2
+}
+
+fn open_with(stall_after: Int?, max_interval: Duration?) {
+  throttler = Throttler(100ms, stall_after.map(count => StallAfter(count)), max_interval)
+  _ = throttler.close_with_stalls(at(0))
+}
+
+test "settings at their limits are accepted, and those past them are the caller's bug" {
+  longest = 100_000_000_000_000ms
+  open_with(1, 100ms)
+  open_with(1_000_000, longest)
+
+  bad: List<(Int?, Duration?)> = [
+    (0, none),
+    (1_000_001, none),
+    (2, 100ms - 1us),
+    (2, longest + 1us),
+    (none, 100ms),
+  ]
+  sim.allow_panics(bad.size)
+  for (stall_after, max_interval) in bad {
+    expect tasks.isolated(() => open_with(stall_after, max_interval)) fails
+  }
+}
+
 test "with stalls off, a dead stream gives no notices" {
   var throttler = Throttler(100ms)
   expect throttler.request(camera, ann, at(0)) == :send_upstream
@@ -173,6 +247,34 @@ test "a busy forwarder can read the timer and the counts after every request" {
   }
 
   expect throttler.close(at(0)).carried.size == 400_000
+}
+
+// Each stream stalls at its own time, so their gaps are at many stages when they start to recover.
+test "200,000 stalled streams stay quick" {
+  count = 200_000
+  var throttler = Throttler(10ms, stall_after: 1, max_interval: 1h), notices = 0
+  for n in 0..count {
+    now = at(0) + n * 1us
+    if throttler.next_tick() is some(due) and due <= now { _ = throttler.tick(now) }
+    _ = throttler.request(StreamId("{n}"), ViewerId("{n}"), now)
+    notices += throttler.take_notices().size
+  }
+
+  _ = throttler.tick(at(210))
+  expect notices + throttler.take_notices().size == count
+  for n in 0..count / 2 {
+    stream = StreamId("{n * 2}")
+    expect throttler.is_stalled(stream)
+    _ = if n % 2 == 0 {
+      throttler.keyframe(stream, at(210))
+    } else {
+      throttler.leave(ViewerId("{n * 2}"), at(210))
+    }
+
+    expect throttler.take_notices().size == 1 and throttler.next_tick() is not none
+  }
+
+  expect throttler.close_with_stalls(at(210)).notices.size == count / 2
 }
 
 type Method = request | keyframe | leave | tick | close
