@@ -40,7 +40,7 @@ pub spec fn tells_of(
     and before.ended_as(reports, ending_by(event), now)
     and is_longest_wait_first(reports)
     and every line in lines {
-      line is :upstream(_) or (line is :ended(ended) and ended.at == now)
+      line is :upstream(_) | :notice(_) or (line is :ended(ended) and ended.at == now)
     }
 }
 
@@ -71,12 +71,17 @@ pub spec fn adds_up(lines: [Line], entries: [Entry]) -> Bool {
 }
 
 // Each carried request is reported at the trace's end. It rides upstream in a later millisecond,
-// which is one interval after a request that was printed for its stream.
-pub spec fn rides_after(lines: [Line], end: MonotonicTime, interval: Duration) -> Bool {
+// which is from one interval to the longest gap after a request that was printed for its stream.
+pub spec fn rides_after(
+  lines: [Line],
+  end: MonotonicTime,
+  interval: Duration,
+  longest: Duration,
+) -> Bool {
   every line in lines {
     if line is :carried(ended, rides_at) {
       ended.at == end and rides_at - end >= 1ms and any sent in sends_in(lines) {
-        sent.stream == ended.report.stream and rides_at - sent.at == interval
+        sent.stream == ended.report.stream and interval <= rides_at - sent.at <= longest
       }
     }
   }
@@ -115,12 +120,13 @@ pub spec fn is_full_account(
   lines: [Line],
   entries: [Entry],
   interval: Duration,
+  longest: Duration,
   end: MonotonicTime,
 ) -> Bool {
   is_spaced(sends_in(lines), interval)
     and has_every_ask(lines, entries)
     and adds_up(lines, entries)
-    and rides_after(lines, end, interval)
+    and rides_after(lines, end, interval, longest)
 }
 
 // How the counts change when the lines added to `before` are true reports with one ending.

@@ -3,16 +3,42 @@ import ./account { is_longest_wait_first }
 import /ids { StreamId }
 import /pacer { Sent }
 import /pending { Report }
+import /stalls { Notice }
 import ./transcript { Ended, Line, Transcript, added, has_printed, reports_in, sends_in }
 
-pub fn print_sends(edit output: Transcript, take streams: List<StreamId>, at: MonotonicTime) {
-  claim every i in old output.lines.size..output.lines.size { output.lines[i] is :upstream(_) }
+// Prints a tick's upstream requests, with each notice just before its own stream's. The notices
+// come in the order of the streams.
+pub fn print_sends(
+  edit output: Transcript,
+  take streams: List<StreamId>,
+  notices: [Notice],
+  at: MonotonicTime,
+) {
+  claim every i in old output.lines.size..output.lines.size {
+    output.lines[i] is :upstream(_) | :notice(_)
+  }
+
   claim reports_in(output.lines) == reports_in(old output.lines)
   claim sends_in(output.lines)
     == sends_in(old output.lines) + (old streams).map(stream => Sent { stream, at })
   claim has_printed(old output.lines, output.lines)
 
-  for stream in take streams { output.print(:upstream(Sent { stream, at })) }
+  var told = 0
+  for stream in take streams {
+    if notices.get(told) is some(notice) and notice.stream == stream {
+      output.print(:notice(notice))
+      told += 1
+    }
+
+    output.print(:upstream(Sent { stream, at }))
+  }
+}
+
+pub fn print_notices(edit output: Transcript, take notices: List<Notice>) {
+  claim has_printed(old output.lines, output.lines)
+  claim output.lines == old output.lines + (old notices).map(notice => Line.notice(notice))
+
+  for notice in take notices { output.print(:notice(notice)) }
 }
 
 pub fn print_reports(edit output: Transcript, take reports: List<Report>, now: MonotonicTime) {
@@ -43,11 +69,10 @@ pub fn print_reports(edit output: Transcript, take reports: List<Report>, now: M
 pub fn print_carried(
   edit output: Transcript,
   take reports: List<Report>,
-  last_sent: Map<StreamId, MonotonicTime>,
-  interval: Duration,
+  due: Map<StreamId, MonotonicTime>,
   now: MonotonicTime,
 ) {
-  proved require every report in reports { last_sent.has(report.stream) }
+  proved require every report in reports { due.has(report.stream) }
   claim has_printed(old output.lines, output.lines)
   claim sends_in(output.lines) == sends_in(old output.lines)
   claim is_permutation(reports_in(added(old output.lines, output.lines)), old reports)
@@ -55,8 +80,7 @@ pub fn print_carried(
   claim every line in added(old output.lines, output.lines) {
     line is :carried(ended, rides_at)
       and ended.at == now
-      and last_sent.get(ended.report.stream) is some(began)
-      and rides_at == began + interval
+      and due.get(ended.report.stream) == rides_at
   }
 
   sorted = longest_wait_first(reports)
@@ -65,7 +89,7 @@ pub fn print_carried(
     invariant has_printed(old output.lines, output.lines)
     invariant reports_in(added(old output.lines, output.lines)) == all[..done]
 
-    rides_at = last_sent[report.stream] + interval
+    rides_at = due[report.stream]
     spec before = output.lines
     spec line = Line.carried(Ended { at: now, report }, rides_at)
     output.print(:carried(Ended { at: now, report }, rides_at))

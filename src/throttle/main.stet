@@ -1,11 +1,11 @@
-// throttle --interval MS [TRACE]
+// throttle --interval MS [--stall-after N [--max-interval MS]] [TRACE]
 
 // No trace can break one of the throttler's `require`s, or look up a stream that isn't there.
 must only panic explicitly
 
 import cli
 import io
-import /throttler { Throttler }
+import /throttler { StallAfter, Throttler }
 import ./account
 import ./replay { IntervalMs, Replay }
 import ./trace
@@ -13,15 +13,24 @@ import ./transcript { Transcript, has_printed, output_of }
 
 // Replays a trace of keyframe requests, and reports how long each viewer waited.
 data Options {
-  interval: IntervalMs,    // the least time between a stream's upstream requests, in milliseconds
+  interval: IntervalMs,  // the least time between a stream's upstream requests, in milliseconds
+  stall_after: StallAfter?,  // report a stream as stalled after this many unanswered requests
+  max_interval: IntervalMs?,  // the most that a stalled stream's gap grows to, in milliseconds
   trace: cli.FileOrDash?,  // the recorded trace, or else standard input
 }
+  where max_interval is none or stall_after is not none, "--max-interval needs --stall-after",
+    (max_interval else interval) >= interval, "--max-interval can't be less than --interval"
 
-Options is cli.Cli { interval as "-i --interval MS", trace as "TRACE" }
+Options is cli.Cli {
+  interval as "-i --interval MS",
+  stall_after as "--stall-after N",
+  max_interval as "--max-interval MS",
+  trace as "TRACE"
+}
 
 type BadLine { number: Size, problem: trace.Problem }
 
-// Every tick is made exactly when an interval ends, wherever in the command it's made.
+// Every tick is made exactly when a gap ends, wherever in the command it's made.
 claim before Throttler.tick(throttler, at) { throttler.next_tick() == at }
 
 // The entries that have been read, in order.
@@ -75,6 +84,7 @@ fn replay_trace(options: Options) -> Transcript {
         result.lines,
         entries_read(),
         options.interval * 1ms,
+        (options.max_interval else options.interval) * 1ms,
         account.end_of(entries_read()),
       )
   }
@@ -92,7 +102,7 @@ fn replay_trace(options: Options) -> Transcript {
   claim never uses Stdout except [Replay.play, Replay.finish]
 
   input = io.reader_or_stdin(options.trace?.path())
-  var replay = Replay(options.interval)
+  var replay = Replay(options.interval, options.stall_after, options.max_interval)
   play_lines(edit replay, input) catch failure {
     replay.abandon()
     fail failure

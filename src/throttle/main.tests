@@ -94,6 +94,39 @@ test "a missing file or a bad interval exits with 2" with scenarios {
   })
 }
 
+test "a bad stall setting exits with 2, and says why" with scenarios {
+  with_tool(() => {
+    for (settings, reason) in [
+      ("--stall-after 0", "--stall-after"),
+      ("--stall-after 1000001", "--stall-after"),
+      ("--stall-after 2 --max-interval 99", "--max-interval can't be less than --interval"),
+      ("--stall-after 2 --max-interval 100000000000001", "--max-interval"),
+      ("--max-interval 500", "--max-interval needs --stall-after"),
+      ("--max-interval 100", "--max-interval needs --stall-after"),
+    ] {
+      result = run_command("-i 100 {settings} call")
+      expect result.exit_code == 2 and result.stdout == "" and result.stderr.contains(reason)
+    }
+  })
+}
+
+test "stall settings at their limits are accepted" with scenarios {
+  with_tool(() => {
+    for settings in ["1 --max-interval 100", "1000000 --max-interval 100000000000000"] {
+      expect run_command("-i 100 --stall-after {settings} call")
+        == CommandResult { stdout: "{call_report.trim()}, 0 stalled\n" }
+    }
+  })
+}
+
+test "a bad line leaves a stall with no unresolved line" with scenarios {
+  with_tool(() => {
+    result = run_command("-i 100 --stall-after 1", input: "0 request cam ann\n150 leave bob\n?\n")
+    expect result.exit_code == 1
+    expect result.stdout == "0 upstream cam\n100 stalled cam, 1 waiting\n100 upstream cam\n"
+  })
+}
+
 test "a reader that goes away ends the tool with 141" with scenarios {
   with_tool(() => {
     process = start_command("-i 100 call")

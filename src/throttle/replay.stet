@@ -4,10 +4,10 @@ import ./account {
   after_event, ask_count, asks_in, asks_reported, asks_waiting, count_ended, count_new_reports,
   ending_by, is_full_account, is_longest_wait_first, tells_of,
 }
-import ./batches { print_carried, print_reports, print_sends }
+import ./batches { print_carried, print_notices, print_reports, print_sends }
 import /ids { StreamId, ViewerId }
 import /pacer { Sent }
-import /throttler { Handover, Throttler }
+import /throttler { Closing, StallAfter, Throttler }
 import ./trace { Entry, Problem }
 import ./transcript { Line, Summary, Transcript, added, has_printed, origin, reports_in, sends_in }
 import /waitlist { times_reported }
@@ -38,7 +38,7 @@ pub type Replay {
   claim count_ended(@transcript.lines, :answered) == @throttler.totals().answered
   claim count_ended(@transcript.lines, :dropped) == @throttler.totals().dropped
   claim count_ended(@transcript.lines, :carried) == 0
-  claim every line in @transcript.lines { line is :upstream(_) | :ended(_) }
+  claim every line in @transcript.lines { line is :upstream(_) | :ended(_) | :notice(_) }
 
   // Every time is one that a trace could have, so printing it loses nothing, and no sum clamps.
   claim fits_a_trace(@throttler.pacer.interval) and fits_a_trace(@throttler.now() - origin)
@@ -52,11 +52,20 @@ spec fn fits_a_trace(time: Duration) -> Bool {
 
 pub spec fn Replay.lines(self) -> [Line] { @transcript.lines }
 
-pub fn Replay.new(interval_ms: IntervalMs) -> Replay {
+pub fn Replay.new(
+  interval_ms: IntervalMs,
+  stall_after: StallAfter?,
+  max_interval_ms: IntervalMs?,
+) -> Replay {
+  proved require if max_interval_ms is some(longest) {
+    stall_after is not none and longest >= interval_ms
+  }
+
   claim result.lines() == [] and result.played == []
   claim result.throttler.pacer.interval == interval_ms * 1ms
 
-  Replay { throttler: Throttler(interval_ms * 1ms), transcript: Transcript() }
+  throttler = Throttler(interval_ms * 1ms, stall_after, max_interval_ms.map(ms => ms * 1ms))
+  Replay { throttler, transcript: Transcript() }
 }
 
 pub fn Replay.play(edit self, entry: Entry) {
@@ -82,7 +91,7 @@ pub fn Replay.play(edit self, entry: Entry) {
   now = origin + entry.at * 1ms
   if now < @throttler.now() { fail Problem.out_of_order }
 
-  // An interval that ends at the very time of this event ends first.
+  // A gap that ends at the very time of this event ends first.
   @tick_until(now)
   spec ticked = @lines()
   @apply(entry, now)
@@ -117,6 +126,7 @@ fn Replay.apply(edit self, entry: Entry, now: MonotonicTime) {
     :leave(viewer) => print_reports(edit @transcript, @throttler.leave(viewer, now), now)
   }
 
+  print_notices(edit @transcript, @throttler.take_notices())
   @played = proof_only(@played + [entry])
 
   prove tells_of(
@@ -143,17 +153,20 @@ fn Replay.tick_until(edit self, now: MonotonicTime) {
   claim every _, gap in @throttler.pacer.open { now - gap.began < gap.length }
   claim identical(@throttler.waitlist, old @throttler.waitlist) and @played == old @played
   claim has_printed(old @lines(), @lines())
-  claim every line in added(old @lines(), @lines()) { line is :upstream(_) }
+  claim every line in added(old @lines(), @lines()) { line is :upstream(_) | :notice(_) }
 
   while @throttler.next_tick() is some(due) and due <= now {
     invariant fits_a_trace(@throttler.now() - origin)
     invariant every _, gap in @throttler.pacer.open { fits_a_trace(gap.began - origin) }
     invariant has_printed(old @lines(), @lines())
-    invariant every i in old @lines().size..@lines().size { @lines()[i] is :upstream(_) }
+    invariant every i in old @lines().size..@lines().size {
+      @lines()[i] is :upstream(_) | :notice(_)
+    }
 
     spec last_time = @throttler.now()
     prove fits_a_trace(due - origin)
-    print_sends(edit @transcript, @throttler.tick(due), due)
+    streams = @throttler.tick(due)
+    print_sends(edit @transcript, streams, @throttler.take_notices(), due)
 
     // The loop never spins. `claim terminates` can't say so, since printing may wait for a reader,
     // and without that claim a `decreases` isn't checked.
@@ -161,7 +174,8 @@ fn Replay.tick_until(edit self, now: MonotonicTime) {
   }
 }
 
-// Ends the replay at the time of its last event, and prints who was still waiting, and the totals.
+// Ends the replay at the time of its last event, and prints who was still waiting, the stalls that
+// are left, and the totals.
 pub fn Replay.finish(take self) -> Transcript {
   spec end = old @throttler.now()
 
@@ -178,16 +192,29 @@ pub fn Replay.finish(take self) -> Transcript {
     end,
   )
   claim is_longest_wait_first(reports_in(added(old @lines(), result.lines)))
-  claim is_full_account(result.lines, old @played, old @throttler.pacer.interval, end)
+  claim is_full_account(
+    result.lines,
+    old @played,
+    old @throttler.pacer.interval,
+    old @throttler.stalls.max_interval,
+    end,
+  )
 
   Replay { throttler, transcript: so_far, .. } = take self
   var output = so_far
   now = throttler.now()
-  interval = throttler.pacer.interval
   totals = throttler.totals()
-  Handover { carried, last_sent } = throttler.close(now)
-  summary = Summary { totals, carried: carried.size, upstream: output.upstream_count }
-  print_carried(edit output, carried, last_sent, interval, now)
+  stalled = throttler.stalls.stall_after.map(_ => output.stall_count)
+  Closing { handover, due, notices } = throttler.close_with_stalls(now)
+  summary = Summary {
+    totals,
+    carried: handover.carried.size,
+    upstream: output.upstream_count,
+    stalled,
+  }
+
+  print_carried(edit output, take handover.carried, due, now)
+  print_notices(edit output, notices)
   spec body = output.lines
   output.print(:total(summary))
   prove added(old @lines(), output.lines) == added(old @lines(), body) + [Line.total(summary)]
@@ -200,5 +227,5 @@ pub fn Replay.finish(take self) -> Transcript {
 pub fn Replay.abandon(take self) {
   Replay { throttler, .. } = take self
   now = throttler.now()
-  _ = throttler.close(now)
+  _ = throttler.close_with_stalls(now)
 }

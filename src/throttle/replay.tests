@@ -5,9 +5,14 @@ FakeConsole is Console {
   forward line
 }
 
-fn replayed(interval_ms: IntervalMs, lines: [Str]) -> List<Text> {
+fn replayed(
+  interval_ms: IntervalMs,
+  lines: [Str],
+  stall_after: StallAfter? = none,
+  max_interval_ms: IntervalMs? = none,
+) -> List<Text> {
   entries = lines.filter_map(line => trace.parse_line(line))
-  var replay = Replay(interval_ms), console = FakeConsole {}
+  var replay = Replay(interval_ms, stall_after, max_interval_ms), console = FakeConsole {}
   with Console = edit console {
     for entry in entries {
       replay.play(entry) catch problem {
@@ -70,6 +75,21 @@ test "the largest time and interval are exact" {
     "total: 1 received, 0 answered, 0 dropped, 1 carried, 0 repeated, 2 upstream",
   ]
 }
+
+test "the largest maximum is exact" {
+  half = trace.max_ms / 2
+  expect replayed(half, ["0 request camera ann", "100000000000000 leave bob"], 2, trace.max_ms)[2..]
+    == [
+      "100000000000000 stalled camera, 1 waiting",
+      "100000000000000 upstream camera",
+      "100000000000000 carried camera ann, waited 100000000000000 ms, rides upstream at 200000000000000",
+      "100000000000000 unresolved camera, stalled 0 ms",
+      "total: 1 received, 0 answered, 0 dropped, 1 carried, 0 repeated, 3 upstream, 1 stalled",
+    ]
+}
+
+expect replayed(100, [], stall_after: 1)
+  == ["total: 0 received, 0 answered, 0 dropped, 0 carried, 0 repeated, 0 upstream, 0 stalled"]
 
 expect replayed(100, [])
   == ["total: 0 received, 0 answered, 0 dropped, 0 carried, 0 repeated, 0 upstream"]
