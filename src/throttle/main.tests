@@ -134,3 +134,125 @@ test "a reader that goes away ends the tool with 141" with scenarios {
     expect process.wait_for_exit(1m) == 141
   })
 }
+
+// The interval is 100 ms, and `;` separates the trace's lines.
+fn expect_report(settings: Str, events: Str, report: Str) {
+  scenarios.run(main, autostart: false, () => {
+    expect run_command("--interval 100 {settings}", input: events.replace(";", "\n"))
+      == CommandResult { stdout: "{report}\n" }
+  })
+}
+
+test "the gap doubles up to the maximum, and new asks don't shorten it" with scenarios {
+  events = "0 request cam ann; 450 request cam bob; 460 request cam ann; 1500 keyframe cam; "
+    + "1510 request cam cy"
+  expect_report("--stall-after 2 --max-interval 500", events, """
+    0 upstream cam
+    100 upstream cam
+    200 stalled cam, 1 waiting
+    200 upstream cam
+    400 upstream cam
+    800 upstream cam
+    1300 upstream cam
+    1500 answered cam ann, waited 1500 ms, asked 2 times
+    1500 answered cam bob, waited 1050 ms
+    1500 recovered cam, stalled 1300 ms
+    1510 upstream cam
+    1510 carried cam cy, waited 0 ms, rides upstream at 1610
+    total: 3 received, 2 answered, 0 dropped, 1 carried, 1 repeated, 7 upstream, 1 stalled
+    """)
+}
+
+test "a recovery shrinks the gap to one interval, and starts the count again" with scenarios {
+  events = "0 request cam ann; 420 keyframe cam; 430 request cam bob; 550 request cam cy; "
+    + "650 keyframe cam"
+  expect_report("--stall-after 2 --max-interval 500", events, """
+    0 upstream cam
+    100 upstream cam
+    200 stalled cam, 1 waiting
+    200 upstream cam
+    400 upstream cam
+    420 answered cam ann, waited 420 ms
+    420 recovered cam, stalled 220 ms
+    500 upstream cam
+    600 upstream cam
+    650 answered cam bob, waited 220 ms
+    650 answered cam cy, waited 100 ms
+    total: 3 received, 3 answered, 0 dropped, 0 carried, 0 repeated, 6 upstream, 1 stalled
+    """)
+}
+
+test "the count starts again when nobody waits, and a keyframe at an interval's end is late"
+    with scenarios {
+  events = "0 request cam ann; 150 leave ann; 160 request cam bob; 400 keyframe cam"
+  expect_report("--stall-after 2 --max-interval 500", events, """
+    0 upstream cam
+    100 upstream cam
+    150 dropped cam ann, waited 150 ms
+    200 upstream cam
+    300 upstream cam
+    400 stalled cam, 1 waiting
+    400 upstream cam
+    400 answered cam bob, waited 240 ms
+    400 recovered cam, stalled 0 ms
+    total: 2 received, 1 answered, 1 dropped, 0 carried, 0 repeated, 5 upstream, 1 stalled
+    """)
+}
+
+test "one departure ends two stalls and leaves a third" with scenarios {
+  events = "0 request b ann; 0 request a ann; 0 request c ann; 10 request c bob; "
+    + "150 leave ann; 160 request a cy; 250 keyframe a"
+  expect_report("--stall-after 1 --max-interval 500", events, """
+    0 upstream b
+    0 upstream a
+    0 upstream c
+    100 stalled b, 1 waiting
+    100 upstream b
+    100 stalled a, 1 waiting
+    100 upstream a
+    100 stalled c, 2 waiting
+    100 upstream c
+    150 dropped a ann, waited 150 ms
+    150 dropped b ann, waited 150 ms
+    150 dropped c ann, waited 150 ms
+    150 deserted a, stalled 50 ms
+    150 deserted b, stalled 50 ms
+    200 upstream a
+    250 answered a cy, waited 90 ms
+    250 carried c bob, waited 240 ms, rides upstream at 300
+    250 unresolved c, stalled 150 ms
+    total: 5 received, 1 answered, 3 dropped, 1 carried, 0 repeated, 7 upstream, 3 stalled
+    """)
+}
+
+test "gaps of different lengths end together" with scenarios {
+  events = "0 request z ann; 200 request a bob; 350 keyframe other"
+  expect_report("--stall-after 1 --max-interval 500", events, """
+    0 upstream z
+    100 stalled z, 1 waiting
+    100 upstream z
+    200 upstream a
+    300 upstream z
+    300 stalled a, 1 waiting
+    300 upstream a
+    350 carried z ann, waited 350 ms, rides upstream at 700
+    350 carried a bob, waited 150 ms, rides upstream at 500
+    350 unresolved a, stalled 50 ms
+    350 unresolved z, stalled 250 ms
+    total: 2 received, 0 answered, 0 dropped, 2 carried, 0 repeated, 5 upstream, 2 stalled
+    """)
+}
+
+test "without a maximum, a stall is reported and nothing backs off" with scenarios {
+  events = "0 request cam ann; 350 keyframe cam"
+  expect_report("--stall-after 1", events, """
+    0 upstream cam
+    100 stalled cam, 1 waiting
+    100 upstream cam
+    200 upstream cam
+    300 upstream cam
+    350 answered cam ann, waited 350 ms
+    350 recovered cam, stalled 250 ms
+    total: 1 received, 1 answered, 0 dropped, 0 carried, 0 repeated, 4 upstream, 1 stalled
+    """)
+}

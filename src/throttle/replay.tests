@@ -103,14 +103,23 @@ type Viewer = ann | bob | cy
 type Action = request(Stream, Viewer) | keyframe(Stream) | leave(Viewer)
 type Gap = Int where 0 <= it <= 6
 type ShortInterval = Int where 1 <= it <= 9
+type SmallCount = Int where 1 <= it <= 3
+type ShortExtra = Int where 0 <= it <= 20
 
 data Waiter { stream: Stream, viewer: Viewer, since: Int, asks: Int }
 
+data Stall { stream: Stream, since: Int, gap: Int }
+
 data Model {
   interval: Int,
+  stall_after: Int? = none,
+  max_interval: Int? = none,
   now: Int = 0,
   waiters: List<Waiter> = [],
   sent: List<(Stream, Int)> = [],
+  // The stream of each upstream request that has had someone waiting on it ever since.
+  unanswered: List<Stream> = [],
+  stalls: List<Stall> = [],
   received: Int = 0,
   repeated: Int = 0,
   lines: List<Text> = [],
@@ -120,20 +129,37 @@ fn Model.last_sent(self, stream: Stream) -> Int? {
   (try @sent.last_where(sent => sent.0 == stream)).1
 }
 
+fn Model.gap(self, stream: Stream) -> Int {
+  @stalls.first_where(stall => stall.stream == stream)?.gap else @interval
+}
+
+fn Model.stall_or_back_off(edit self, stream: Stream) {
+  longest = @max_interval else @interval
+  if @stalls.find_where(stall => stall.stream == stream) is some(found) {
+    @stalls[found].gap = min(2 * @stalls[found].gap, longest)
+  } else if @stall_after is some(limit) and @unanswered.count(it => it == stream) >= limit {
+    @stalls.push(Stall { stream, since: @now, gap: min(2 * @interval, longest) })
+    waiting = @waiters.count(waiter => waiter.stream == stream)
+    @lines.push("{@now} stalled {stream.name}, {waiting} waiting")
+  }
+}
+
 fn Model.send_what_is_allowed(edit self) {
   // Ties go to the stream that was asked for longest ago.
   for stream in Stream.all.sorted_by(
     each_stream => @sent.find_last_where(sent => sent.0 == each_stream) else -1
   ) {
-    is_too_soon = @last_sent(stream) is some(last) and @now - last < @interval
+    is_too_soon = @last_sent(stream) is some(last) and @now - last < @gap(stream)
     if @waiters.any(waiter => waiter.stream == stream) and not is_too_soon {
+      @stall_or_back_off(stream)
+      @unanswered.push(stream)
       @sent.push((stream, @now))
       @lines.push("{@now} upstream {stream.name}")
     }
   }
 }
 
-fn Model.end(edit self, ending: Str, ends: fn(Waiter) -> Bool) {
+fn Model.end(edit self, ending: Str, stall_ending: Str, ends: fn(Waiter) -> Bool) {
   ended = @waiters.filter(waiter => ends(waiter))
   @waiters.retain(waiter => not ends(waiter))
   for waiter in ended.sorted_by(it => (it.since, it.stream.name, it.viewer.name)) {
@@ -142,10 +168,18 @@ fn Model.end(edit self, ending: Str, ends: fn(Waiter) -> Bool) {
     if waiter.asks > 1 { line += ", asked {waiter.asks} times" }
     if ending == "carried" {
       last = @last_sent(waiter.stream) else panic("a waiter's stream has been asked for")
-      line += ", rides upstream at {last + @interval}"
+      line += ", rides upstream at {last + @gap(waiter.stream)}"
     }
 
     @lines.push(line)
+  }
+
+  for stream in Stream.all {
+    if @waiters.any(waiter => waiter.stream == stream) { continue }
+    @unanswered.retain(it => it != stream)
+    found = @stalls.find_where(stall => stall.stream == stream) else continue
+    lasted = @now - @stalls.remove(found).since
+    @lines.push("{@now} {stall_ending} {stream.name}, stalled {lasted} ms")
   }
 }
 
@@ -165,23 +199,31 @@ fn Model.step(edit self, gap: Gap, action: Action) {
         @received += 1
       }
     }
-    :keyframe(stream) => @end("answered", waiter => waiter.stream == stream)
-    :leave(viewer) => @end("dropped", waiter => waiter.viewer == viewer)
+    :keyframe(stream) => @end("answered", "recovered", waiter => waiter.stream == stream)
+    :leave(viewer) => @end("dropped", "deserted", waiter => waiter.viewer == viewer)
   }
 
   @send_what_is_allowed()
 }
 
 fn Model.finish(edit self) {
-  @end("carried", _ => true)
+  @end("carried", "unresolved", _ => true)
   endings = ["answered", "dropped", "carried"]
     .map(word => "{@lines.count(line => line.contains(word))} {word}")
     .join(", ")
-  @lines.push("total: {@received} received, {endings}, {@repeated} repeated, {@sent.size} upstream")
+  begun = @lines.count(line => line.ends_with(" waiting"))
+  traffic = "{@repeated} repeated, {@sent.size} upstream"
+  stalled = if @stall_after is none { "" } else { ", {begun} stalled" }
+  @lines.push("total: {@received} received, {endings}, {traffic}{stalled}")
 }
 
-test "the whole report matches the model's" (interval: ShortInterval, steps: List<(Gap, Action)>) {
-  var model = Model { interval }, lines = List<Text>()
+fn expect_same_as_model(
+  steps: [(Gap, Action)],
+  interval: IntervalMs,
+  stall_after: StallAfter? = none,
+  max_interval: IntervalMs? = none,
+) {
+  var model = Model { interval, stall_after, max_interval }, lines = List<Text>()
   for (gap, action) in steps {
     model.step(gap, action)
     lines.push(match action {
@@ -192,5 +234,18 @@ test "the whole report matches the model's" (interval: ShortInterval, steps: Lis
   }
 
   model.finish()
-  expect replayed(interval, lines.map(line => line[..])) == model.lines
+  expect replayed(interval, lines.map(line => line[..]), stall_after, max_interval) == model.lines
+}
+
+test "the whole report matches the model's" (interval: ShortInterval, steps: List<(Gap, Action)>) {
+  expect_same_as_model(steps, interval)
+}
+
+test "the whole report matches the model's with stalls on" (
+  interval: ShortInterval,
+  stall_after: SmallCount,
+  extra: ShortExtra?,
+  steps: List<(Gap, Action)>,
+) {
+  expect_same_as_model(steps, interval, stall_after, extra.map(ms => IntervalMs(interval + ms)))
 }
