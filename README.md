@@ -1,8 +1,9 @@
 # Keyframe request throttler
 
 A library for a media forwarder. It merges many viewers' keyframe requests, sends at most one
-upstream per stream per interval, and reports how each request ended. The `throttle` command replays
-a recorded trace through it, and shows how long each viewer waited.
+upstream per stream per interval, and reports how each request ended. It can also report a stream
+that has stalled, and ask for it less often. The `throttle` command replays a recorded trace through
+it, and shows how long each viewer waited.
 
 ## The library
 It reads no clock and sends nothing. You pass in the time, such as `Clock.monotonic()`, and it tells
@@ -10,7 +11,7 @@ you what to send. Its calls are in throttler.stet. To use it, run
 `stet add THIS_FOLDER media/throttler` in your own project, with any scope in place of `media`.
 
 ```stet
-import media/throttler { StreamId, Throttler, ViewerId }
+import media/throttler { Notice, StreamId, Throttler, ViewerId }
 
 fn example(start: MonotonicTime) {
   camera = StreamId("camera")
@@ -43,6 +44,48 @@ and `totals()` give the counts.
 Nothing is sent for a carried request unless you send it. Ask for its stream one interval after its
 time in `handover.last_sent`, and for no stream that's listed there any sooner.
 
+### Stalls
+Stalls are off unless you pass `stall_after`, from 1 to 1,000,000. A stream then stalls when that
+many upstream requests have gone unanswered. It stays stalled until a keyframe comes, its last
+waiting viewer leaves or you close the throttler. Meanwhile each gap between its requests is twice
+the last, up to `max_interval`. That runs from the interval, which is its default, to 10^14 ms.
+
+```stet
+fn stall_example(start: MonotonicTime) {
+  camera = StreamId("camera")
+  var throttler = Throttler(100ms, stall_after: 2, max_interval: 500ms)
+  if throttler.request(camera, ViewerId("ann"), start) == :send_upstream {
+    Console.print("ask {camera}")
+  }
+
+  // The sender is dead. Take the notices after each tick, keyframe and leave.
+  while throttler.next_tick() is some(due) and due - start < 1s {
+    for stream in throttler.tick(due) { Console.print("ask {stream} at {due - start}") }
+    for notice in throttler.take_notices() { show(notice) }
+  }
+
+  if throttler.is_stalled(camera) { Console.print("{camera} needs another source") }
+
+  // With stalls on, this takes the place of close, and returns the last notices too.
+  closing = throttler.close_with_stalls(start + 1s)
+  for notice in closing.notices { show(notice) }
+  for report in closing.handover.carried {
+    Console.print("{report.viewer}'s request is due at {closing.due[report.stream] - start}")
+  }
+}
+
+fn show(notice: Notice) {
+  match notice.change {
+    :stalled(waiting) => Console.print("{notice.stream} stalled with {waiting} waiting")
+    // The ending is :recovered, :deserted or :unresolved.
+    :ended(ending, lasted) => Console.print("{notice.stream} was {ending.name} after {lasted}")
+  }
+}
+```
+
+Notices are kept until you take them. `close_with_stalls` works with stalls off too, so a forwarder
+that makes them a setting can always call it.
+
 ## The command
 Build it with `stet build src/throttle/main.stet -o tmp/throttle`. It reads the file that you name,
 or else standard input.
@@ -73,6 +116,27 @@ and lines that begin with `#` are skipped. The times and the interval are whole 
 10^14, and the times can't go backward. A request that's still waiting at the last event is
 `carried`. The exit code is 1 for a bad line, and 2 for a bad option or an unreadable file. It's
 101 if the report couldn't be written, as on a full disk, and 141 if its reader went away.
+
+`--stall-after N` turns stalls on, and `--max-interval MS` lets a stalled stream's gap grow. They
+have the same limits as in the library.
+
+```sh
+printf '0 request camera ann\n1000 keyframe camera\n' |
+  tmp/throttle --interval 100 --stall-after 2 --max-interval 500
+```
+```text
+0 upstream camera
+100 upstream camera
+200 stalled camera, 1 waiting
+200 upstream camera
+400 upstream camera
+800 upstream camera
+1000 answered camera ann, waited 1000 ms
+1000 recovered camera, stalled 800 ms
+total: 1 received, 1 answered, 0 dropped, 0 carried, 0 repeated, 5 upstream, 1 stalled
+```
+
+A stall is `deserted` if its last waiting viewer leaves, and `unresolved` if the trace ends.
 
 ## What's proved
 These hold for one throttler, through any sequence of calls that return:

@@ -29,3 +29,27 @@ awk 'BEGIN {
 }' > many.trace
 timeout 60 "$PROGRAM" --interval 100 many.trace > out
 expect_totals "400000 received, 200000 answered, 100000 dropped, 100000 carried, 0 repeated, 400000 upstream"
+
+# 200,000 streams stall, 200 in each millisecond, so their gaps are at different stages. Each is
+# asked for at 0, 100, 300, 700 and 1,500 ms after its first request, and next at 3,100. At 3,000,
+# a quarter get a keyframe and a quarter lose their viewer.
+awk 'BEGIN {
+  for (s = 0; s < 200000; s++) print int(s / 200), "request s" s, "v" s
+  for (s = 0; s < 200000; s += 2) print 3000, (s % 4 ? "keyframe s" s : "leave v" s)
+}' > stalled.trace
+timeout 60 "$PROGRAM" --interval 100 --stall-after 1 --max-interval 10000 stalled.trace > out
+expect_totals "200000 received, 50000 answered, 50000 dropped, 100000 carried, 0 repeated, 1000000 upstream, 200000 stalled"
+
+# One departure ends 200,000 stalls.
+awk 'BEGIN {
+  for (s = 0; s < 200000; s++) print int(s / 200), "request s" s, "recorder"
+  print 3000, "leave recorder"
+}' > deserted.trace
+timeout 60 "$PROGRAM" --interval 100 --stall-after 1 --max-interval 10000 deserted.trace > out
+expect_totals "200000 received, 0 answered, 200000 dropped, 0 carried, 0 repeated, 1000000 upstream, 200000 stalled"
+[ "$(grep -c ' deserted ' out)" = 200000 ] || { echo "expected 200000 deserted lines"; exit 1; }
+
+# The largest count stalls a stream, which is then asked for only 45 more times by the last time there is.
+printf '0 request camera ann\n100000000000000 keyframe camera\n' > long.trace
+timeout 60 "$PROGRAM" --interval 1 --stall-after 1000000 --max-interval 100000000000000 long.trace > out
+expect_totals "1 received, 1 answered, 0 dropped, 0 carried, 0 repeated, 1000046 upstream, 1 stalled"

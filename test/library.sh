@@ -10,10 +10,11 @@ cd "$scratch"
 stet new . tool empty > /dev/null
 stet add "$library" media/throttler
 
-# The program is README.md's example, and a function that names the rest of the interface.
+# The program is README.md's examples, and a function that names the rest of the interface.
 cat > src/rest.stet <<'END'
 import media/throttler {
-  Ending, Handover, Interval, Report, StreamId, Throttler, Totals, Verdict, ViewerId,
+  Closing, Ending, Handover, Interval, Report, StallAfter, StallChange, StallEnding, StreamId,
+  Throttler, Totals, Verdict, ViewerId,
 }
 
 pub fn use_the_rest(interval: Interval, start: MonotonicTime) {
@@ -34,6 +35,15 @@ pub fn use_the_rest(interval: Interval, start: MonotonicTime) {
   Handover { carried: _, last_sent: _ } = handover
   Totals { received: _, answered: _, dropped: _, repeats: _ } = totals
 }
+
+pub fn use_stalls(stall_after: StallAfter, start: MonotonicTime) {
+  var throttler = Throttler(100ms, stall_after)
+  _ = throttler.request(StreamId("camera"), ViewerId("ann"), start)
+  _ = throttler.tick(start + 100ms)
+  closing: Closing = throttler.close_with_stalls(start + 105ms)
+  change: StallChange = closing.notices[1].change
+  Console.print("unresolved: {change == :ended(StallEnding.unresolved, 5ms)}")
+}
 END
 
 echo 'import ./rest' > src/main.stet
@@ -43,6 +53,8 @@ cat >> src/main.stet <<'END'
 fn main() {
   example(Clock.monotonic())
   rest.use_the_rest(100ms, Clock.monotonic())
+  stall_example(Clock.monotonic())
+  rest.use_stalls(1, Clock.monotonic())
 }
 END
 
@@ -54,6 +66,16 @@ ann was answered after 130ms
 send_upstream, 1 received, 0s later
 1 waiting, 1 on camera
 camera carried, sent at start: true
+ask camera
+ask camera at 100ms
+ask camera at 200ms
+camera stalled with 1 waiting
+ask camera at 400ms
+ask camera at 800ms
+camera needs another source
+camera was unresolved after 800ms
+ann's request is due at 1.3s
+unresolved: true
 END
 
 stet run src/main.stet > out

@@ -1,5 +1,5 @@
 #!/bin/sh
-# Runs the built program, $PROGRAM, on the example in README.md.
+# Runs the built program, $PROGRAM, on the examples in README.md.
 set -eu
 
 scratch=$(mktemp -d)
@@ -30,6 +30,22 @@ END
 diff expected out
 
 cat call.trace | "$PROGRAM" --interval 100 > out
+diff expected out
+
+cat > expected <<'END'
+0 upstream camera
+100 upstream camera
+200 stalled camera, 1 waiting
+200 upstream camera
+400 upstream camera
+800 upstream camera
+1000 answered camera ann, waited 1000 ms
+1000 recovered camera, stalled 800 ms
+total: 1 received, 1 answered, 0 dropped, 0 carried, 0 repeated, 5 upstream, 1 stalled
+END
+
+printf '0 request camera ann\n1000 keyframe camera\n' |
+  "$PROGRAM" --interval 100 --stall-after 2 --max-interval 500 > out
 diff expected out
 
 # A report that can't be written isn't a success.
