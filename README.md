@@ -70,7 +70,9 @@ fn stall_example(start: MonotonicTime) {
   closing = throttler.close_with_stalls(start + 1s)
   for notice in closing.notices { show(notice) }
   for report in closing.handover.carried {
-    Console.print("{report.viewer}'s request is due at {closing.due[report.stream] - start}")
+    if closing.due(report.stream) is some(due) {
+      Console.print("{report.viewer}'s request is due at {due - start}")
+    }
   }
 }
 

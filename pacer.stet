@@ -10,18 +10,16 @@ pub type Interval = Duration where it > 0s
 // An upstream request.
 pub data Sent { stream: StreamId, at: MonotonicTime }
 
-pub data Gap {
-  began: MonotonicTime,
-  length: Duration,
-  turn: Size,         // This orders the gaps that began at the same time.
-  is_flexible: Bool,  // It was opened with a back-off.
-}
+// A gap that was opened with a back-off. It keeps its turn, to find its slot in the timetable.
+pub data BackOff { length: Duration, turn: Size }
 
 pub type Pacer {
   pub readonly interval: Interval,
   pub readonly now: MonotonicTime = MonotonicTime.distant_past(),
-  pub readonly open: Map<StreamId, Gap> = Map(),
-  // The same gaps, in order.
+  // When each open gap began.
+  pub readonly open: Map<StreamId, MonotonicTime> = Map(),
+  pub readonly back_offs: Map<StreamId, BackOff> = Map(),
+  // The open gaps, in order.
   timetable: Timetable = Timetable(),
   // How many gaps have been opened at `now`.
   turns: Size = 0,
@@ -31,14 +29,13 @@ pub type Pacer {
   claim is_spaced(@history, @interval)
 
   // Each open gap began with a request.
-  claim every stream, gap in @open { @history.has(Sent { stream, at: gap.began }) }
-  claim every _, gap in @open { gap.began <= @now and gap.length >= @interval }
-  claim every _, gap in @open { gap.is_flexible or gap.length == @interval }
+  claim every stream, began in @open { @history.has(Sent { stream, at: began }) and began <= @now }
+  claim every stream, back_off in @back_offs { @open.has(stream) and back_off.length >= @interval }
 
   // A stream is only forgotten once its last request is a whole interval old.
   claim every sent in @history {
-    if @open.get(sent.stream) is some(gap) {
-      sent.at <= gap.began
+    if @open.get(sent.stream) is some(began) {
+      sent.at <= began
     } else {
       @now - sent.at >= @interval
     }
@@ -46,27 +43,37 @@ pub type Pacer {
 
   // The timetable holds each open gap once.
   claim @timetable.size() == @open.size
-  claim every stream, gap in @open { @timetable.has(slot_of(stream, gap)) }
+  claim every stream, _ in @open {
+    any slot: Slot { @timetable.has(slot) and slot.stream == stream }
+  }
+
   claim every slot: Slot {
     if @timetable.has(slot) {
-      @open.get(slot.stream) is some(gap)
-        and slot == slot_of(slot.stream, gap)
-        and @timetable.has_flexible(slot) == gap.is_flexible
-        and @timetable.has_fixed(slot) != gap.is_flexible
+      @open.get(slot.stream) == slot.began
+        and slot.end == end_of(slot.began, @gap(slot.stream))
+        and @timetable.has_fixed(slot) == not @back_offs.has(slot.stream)
     }
   }
 
+  claim every slot: Slot {
+    if @timetable.has_flexible(slot) { @back_offs.get(slot.stream)?.turn == slot.turn }
+  }
+
   // So this count can't overflow.
-  claim @turns <= @open.count((_, gap) => gap.began == @now)
+  claim @turns <= @open.count((_, began) => began == @now)
 
-// When the gap ends, or none if there's no such time on the clock.
-pub fn Gap.end(self) -> MonotonicTime? { time_of(micros_of(@began) + @length.micros()) }
+// The length of the stream's open gap.
+pub fn Pacer.gap(self, stream: StreamId) -> Duration {
+  @back_offs.get(stream)?.length else @interval
+}
 
-fn slot_of(stream: StreamId, gap: Gap) -> Slot {
-  Slot { end: micros_of(gap.began) + gap.length.micros(), began: gap.began, turn: gap.turn, stream }
+// When a gap ends, or none if there's no such time on the clock.
+pub fn end_time(began: MonotonicTime, length: Duration) -> MonotonicTime? {
+  time_of(end_of(began, length))
 }
 
 fn micros_of(time: MonotonicTime) -> Int { (time - MonotonicTime.distant_past()).micros() }
+fn end_of(began: MonotonicTime, length: Duration) -> Int { micros_of(began) + length.micros() }
 
 fn time_of(micros: Int) -> MonotonicTime? {
   // The sum would clamp to an earlier time.
@@ -86,18 +93,16 @@ pub spec fn is_spaced(history: [Sent], interval: Duration) -> Bool {
 }
 
 // How many gaps have ended, and are yet to be closed.
-pub spec fn Pacer.ended_count(self) -> Int {
-  @open.count((_, gap) => @now - gap.began >= gap.length)
-}
+pub spec fn Pacer.ended_count(self) -> Int { @timetable.count_ended(micros_of(@now)) }
 
 // `end` is the first time at which an open gap has ended, or none if none ever will have.
 pub spec fn Pacer.ends_next_at(self, end: MonotonicTime?) -> Bool {
   if end is some(time) {
-    is_never_late = every _, gap in @open { time - gap.began <= gap.length }
-    is_never_early = any _, gap in @open { time - gap.began == gap.length }
+    is_never_late = every s, began in @open { time - began <= @gap(s) }
+    is_never_early = any s, began in @open { time - began == @gap(s) }
     is_never_late and is_never_early
   } else {
-    every _, gap in @open { MonotonicTime.distant_future() - gap.began < gap.length }
+    every s, began in @open { MonotonicTime.distant_future() - began < @gap(s) }
   }
 }
 
@@ -119,11 +124,15 @@ pub fn Pacer.try_send(edit self, stream: StreamId, back_off: Duration? = none) -
   claim @ended_count() == old @ended_count()
 
   if @open.has(stream) { return false }
-  is_flexible = back_off is not none
-  gap = Gap { began: @now, length: back_off else @interval, turn: @turns, is_flexible }
-  @open[stream] = gap
-  slot = slot_of(stream, gap)
-  if is_flexible { @timetable.add_flexible(slot) } else { @timetable.add_fixed(slot) }
+  @open[stream] = @now
+  slot = Slot { end: end_of(@now, back_off else @interval), began: @now, turn: @turns, stream }
+  if back_off is some(length) {
+    @back_offs[stream] = BackOff { length, turn: @turns }
+    @timetable.add_flexible(slot)
+  } else {
+    @timetable.add_fixed(slot)
+  }
+
   @turns += 1
   @history = proof_only(@history + [Sent { stream, at: @now }])
   true
@@ -131,28 +140,31 @@ pub fn Pacer.try_send(edit self, stream: StreamId, back_off: Duration? = none) -
 
 // Cuts a back-off's gap down to one interval, and closes it if that's already over.
 pub fn Pacer.end_back_off(edit self, stream: StreamId) {
-  proved require @open.get(stream) is some(gap) and gap.is_flexible
+  proved require @back_offs.has(stream)
 
-  gap = @open[stream]
-  @timetable.remove_flexible(slot_of(stream, gap))
-  if @now - gap.began >= @interval {
+  began = @open[stream]
+  BackOff { length, turn } = @back_offs[stream]
+  slot = Slot { end: end_of(began, length), began, turn, stream }
+  @timetable.remove_flexible(slot)
+  if @now - began >= @interval {
     @open.swap_remove(stream)
+    @back_offs.swap_remove(stream)
   } else {
-    shorter = Gap { ..gap, length: @interval }
-    @open[stream] = shorter
-    @timetable.add_flexible(slot_of(stream, shorter))
+    @back_offs[stream].length = @interval
+    @timetable.add_flexible(Slot { ..slot, end: end_of(began, @interval) })
   }
 }
 
 // Closes the first gap to end if it has ended, and returns its stream and its length.
 pub fn Pacer.close_ended(edit self) -> (StreamId, Duration)? {
-  claim (result is none) == every _, gap in old @open { @now - gap.began < gap.length }
+  claim (result is none) == every s, began in old @open { @now - began < (old self).gap(s) }
   claim if result is not none { @ended_count() == old @ended_count() - 1 }
 
   if (try @timetable.first_end()) > micros_of(@now) { return none }
   slot = try @timetable.pop_first()
-  gap = @open.swap_remove(slot.stream) else panic("each slot has an open gap")
-  (slot.stream, gap.length)
+  @open.swap_remove(slot.stream)
+  length = @back_offs.swap_remove(slot.stream)?.length else @interval
+  (slot.stream, length)
 }
 
 // When the first open gap ends, or none if there's no such time on the clock.

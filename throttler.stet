@@ -11,7 +11,7 @@ pub module
 
 import maps
 import ./ids
-import ./pacer { Pacer, Sent }
+import ./pacer { BackOff, Pacer, Sent, end_time }
 import ./pending
 import ./stalls { Stalls }
 import ./waitlist { Waitlist, after_ask, reports_each_once, times_reported }
@@ -65,13 +65,19 @@ pub data Handover {
 
 // What `close_with_stalls` returns. It's a type of its own because a field added to Handover would
 // break the forwarders that take one apart.
-pub data Closing {
-  handover: Handover,
-  // When each stream in `handover.last_sent` is next due upstream, unless that's beyond the clock's
-  // range.
-  due: Map<StreamId, MonotonicTime>,
+pub type Closing {
+  pub handover: Handover,
   // The notices that hadn't been taken, and then one for each stall that's left unresolved.
-  notices: List<Notice>,
+  pub notices: List<Notice>,
+  interval: Interval,
+  back_offs: Map<StreamId, BackOff>,
+}
+
+// When a stream in `handover.last_sent`, such as a carried request's, is next due upstream. It's
+// none for any other stream, or if the time is beyond the clock's range.
+pub fn Closing.due(self, stream: StreamId) -> MonotonicTime? {
+  began = try @handover.last_sent.get(stream)
+  end_time(began, @back_offs.get(stream)?.length else @interval)
 }
 
 // `stall_after` turns stalls on. A stream then stalls if someone still waits on it at the end of an
@@ -113,7 +119,7 @@ pub fn Throttler.request(
     :held => old @pacer.history
   }
 
-  claim every s, gap in @pacer.open { gap.began == now or (old @pacer.open).get(s) == gap }
+  claim every s, began in @pacer.open { began == now or (old @pacer.open).get(s) == began }
   claim @waitlist.wait(stream, viewer) == after_ask((old @waitlist).wait(stream, viewer), now)
   claim every s: StreamId, v: ViewerId {
     (s == stream and v == viewer) or @waitlist.wait(s, v) == (old @waitlist).wait(s, v)
@@ -214,7 +220,7 @@ pub fn Throttler.tick(edit self, now: MonotonicTime) -> List<StreamId> {
   }
 
   // No gap that has ended is left open, to hold back a later request.
-  claim every _, gap in @pacer.open { now - gap.began < gap.length }
+  claim every s, began in @pacer.open { now - began < @pacer.gap(s) }
 
   // A timer that follows `next_tick` never spins.
   claim if @next_tick() is some(due) { due > now }
@@ -256,14 +262,12 @@ pub fn Throttler.close_with_stalls(take self, now: MonotonicTime) -> Closing {
   claim (old self).hands_over(result.handover, now)
 
   Throttler { pacer, waitlist, stalls } = take self
-  var last_sent = Map<StreamId, MonotonicTime>(), due = Map<StreamId, MonotonicTime>()
-  for stream, gap in pacer.open {
-    last_sent[stream] = gap.began
-    if gap.end() is some(end) { due[stream] = end }
+  Closing {
+    handover: Handover { carried: waitlist.close(now), last_sent: pacer.open },
+    notices: stalls.close(now),
+    interval: pacer.interval,
+    back_offs: pacer.back_offs,
   }
-
-  handover = Handover { carried: waitlist.close(now), last_sent }
-  Closing { handover, due, notices: stalls.close(now) }
 }
 
 // The handover reports each waiting request once, as carried at `now`, and lists every open gap.
@@ -277,7 +281,7 @@ internal spec fn Throttler.hands_over(self, handover: Handover, now: MonotonicTi
     and @waitlist.ended_as(carried, :carried, now)
     and carried.size == @totals().received - @totals().answered - @totals().dropped
     and (every report in carried { report.waited >= 0s and last_sent.has(report.stream) })
-    and (every s: StreamId { last_sent.get(s) == @pacer.open.get(s)?.began })
+    and last_sent == @pacer.open
 }
 
 // The time of the latest call.

@@ -153,7 +153,7 @@ test "a late tick counts once, and a recovery shrinks the gap to one interval" {
   expect throttler.request(camera, bob, at(1160)) == :held
   closing = throttler.close_with_stalls(at(1170))
   expect closing.handover.carried == [report(camera, bob, :carried, 10ms)]
-  expect closing.due[camera] == at(1200) and closing.notices == []
+  expect closing.due(camera) == at(1200) and closing.notices == []
 }
 
 test "a request after a stall goes at once if an interval has passed, even if a tick is overdue" {
@@ -170,7 +170,7 @@ test "a request after a stall goes at once if an interval has passed, even if a 
 
   expect reports.size == 1 and throttler.next_tick() is none
   expect throttler.request(camera, bob, now) == :send_upstream
-  expect throttler.close_with_stalls(now).due[camera] == now + 100ms
+  expect throttler.close_with_stalls(now).due(camera) == now + 100ms
 }
 
 test "the gap doubles all the way to the largest maximum" {
@@ -216,7 +216,7 @@ test "with stalls off, a dead stream gives no notices" {
   for n in 1..=50 { expect throttler.tick(at(n * 100)) == [camera] }
   expect not throttler.is_stalled(camera) and throttler.take_notices() == []
   closing = throttler.close_with_stalls(at(5000))
-  expect closing.notices == [] and closing.due == Map.of_pairs([(camera, at(5100))])
+  expect closing.notices == [] and closing.due(camera) == at(5100) and closing.due(screen) is none
 }
 
 test "a carried request has no due time if that's beyond the clock's range" {
@@ -224,7 +224,8 @@ test "a carried request has no due time if that's beyond the clock's range" {
   var throttler = Throttler(100ms)
   expect throttler.request(camera, ann, end - 100ms) == :send_upstream
   expect throttler.request(screen, ann, end - 100ms + 1us) == :send_upstream
-  expect throttler.close_with_stalls(end).due == Map.of_pairs([(camera, end)])
+  closing = throttler.close_with_stalls(end)
+  expect closing.due(camera) == end and closing.due(screen) is none
 }
 
 fn open_and_close(stall_after: StallAfter?) { _ = Throttler(100ms, stall_after).close(at(0)) }
@@ -481,7 +482,7 @@ test "stalls follow the model whenever tick is called, and never change how a re
 
   closing = throttler.close_with_stalls(at(ms))
   expect closing.handover.carried == without_stalls.close(at(ms)).carried
-  expect model.all((stream, it) => closing.due.get(stream) == it.due.map(due => at(due)))
+  expect model.all((stream, it) => closing.due(stream) == it.due.map(due => at(due)))
   expect closing.notices == model.filter_map(
     (stream, it) => ended(stream, ms, :unresolved, (ms - try it.stalled_at) * 1ms)
   )

@@ -32,6 +32,11 @@ pub spec fn Timetable.has_flexible(self, slot: Slot) -> Bool { @flexible.has(slo
 pub spec fn Timetable.has(self, slot: Slot) -> Bool { @has_fixed(slot) or @has_flexible(slot) }
 pub spec fn Timetable.size(self) -> Int { @fixed.size + @flexible.size }
 
+pub spec fn Timetable.count_ended(self, now: Int) -> Int {
+  @fixed.items().count(slot => slot.end <= now)
+    + @flexible.entries().count(entry => entry.key.end <= now)
+}
+
 pub fn Timetable.new() -> Timetable { Timetable {} }
 
 // A fixed slot can't end before the other fixed ones, and stays until it's the first.

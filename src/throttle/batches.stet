@@ -4,6 +4,7 @@ import /ids { StreamId }
 import /pacer { Sent }
 import /pending { Report }
 import /stalls { Notice }
+import /throttler { Closing }
 import ./transcript { Ended, Line, Transcript, added, has_printed, reports_in, sends_in }
 
 // Prints a tick's upstream requests, with each notice just before its own stream's. The notices
@@ -66,30 +67,25 @@ pub fn print_reports(edit output: Transcript, take reports: List<Report>, now: M
   prove reports_in(added(old output.lines, output.lines)) == all
 }
 
-pub fn print_carried(
-  edit output: Transcript,
-  take reports: List<Report>,
-  due: Map<StreamId, MonotonicTime>,
-  now: MonotonicTime,
-) {
-  proved require every report in reports { due.has(report.stream) }
+pub fn print_carried(edit output: Transcript, closing: Closing, now: MonotonicTime) {
+  proved require every report in closing.handover.carried { closing.due(report.stream) is not none }
   claim has_printed(old output.lines, output.lines)
   claim sends_in(output.lines) == sends_in(old output.lines)
-  claim is_permutation(reports_in(added(old output.lines, output.lines)), old reports)
+  claim is_permutation(reports_in(added(old output.lines, output.lines)), closing.handover.carried)
     and is_longest_wait_first(reports_in(added(old output.lines, output.lines)))
   claim every line in added(old output.lines, output.lines) {
     line is :carried(ended, rides_at)
       and ended.at == now
-      and due.get(ended.report.stream) == rides_at
+      and closing.due(ended.report.stream) == rides_at
   }
 
-  sorted = longest_wait_first(reports)
+  sorted = longest_wait_first(closing.handover.carried)
   spec all = sorted
   for done, report in take sorted {
     invariant has_printed(old output.lines, output.lines)
     invariant reports_in(added(old output.lines, output.lines)) == all[..done]
 
-    rides_at = due[report.stream]
+    rides_at = closing.due(report.stream) else panic("a trace's gaps end within the clock's range")
     spec before = output.lines
     spec line = Line.carried(Ended { at: now, report }, rides_at)
     output.print(:carried(Ended { at: now, report }, rides_at))
@@ -97,8 +93,8 @@ pub fn print_carried(
   }
 }
 
-fn longest_wait_first(take reports: List<Report>) -> List<Report> {
-  claim is_permutation(result, old reports) and is_longest_wait_first(result)
+fn longest_wait_first(reports: [Report]) -> List<Report> {
+  claim is_permutation(result, reports) and is_longest_wait_first(result)
 
   reports.sorted_by(report => (-report.waited.ms(), report.stream, report.viewer))
 }

@@ -7,7 +7,7 @@ import ./account {
 import ./batches { print_carried, print_notices, print_reports, print_sends }
 import /ids { StreamId, ViewerId }
 import /pacer { Sent }
-import /throttler { Closing, StallAfter, Throttler }
+import /throttler { StallAfter, Throttler }
 import ./trace { Entry, Problem }
 import ./transcript { Line, Summary, Transcript, added, has_printed, origin, reports_in, sends_in }
 import /waitlist { times_reported }
@@ -32,7 +32,9 @@ pub type Replay {
   claim ask_count(@played) == @throttler.totals().received + @throttler.totals().repeats
 
   // No tick is overdue.
-  claim every _, gap in @throttler.pacer.open { @throttler.now() - gap.began < gap.length }
+  claim every s, began in @throttler.pacer.open {
+    @throttler.now() - began < @throttler.pacer.gap(s)
+  }
 
   // The totals count the reports that have been printed. The rest are left for `finish`.
   claim count_ended(@transcript.lines, :answered) == @throttler.totals().answered
@@ -42,7 +44,7 @@ pub type Replay {
 
   // Every time is one that a trace could have, so printing it loses nothing, and no sum clamps.
   claim fits_a_trace(@throttler.pacer.interval) and fits_a_trace(@throttler.now() - origin)
-  claim every _, gap in @throttler.pacer.open { fits_a_trace(gap.began - origin) }
+  claim every _, began in @throttler.pacer.open { fits_a_trace(began - origin) }
 
   claim every method { @throttler.pacer.interval == old @throttler.pacer.interval }
 
@@ -101,7 +103,7 @@ pub fn Replay.play(edit self, entry: Entry) {
 
 fn Replay.apply(edit self, entry: Entry, now: MonotonicTime) {
   proved require now >= @throttler.now() and now == origin + entry.at * 1ms
-  proved require every _, gap in @throttler.pacer.open { now - gap.began < gap.length }
+  proved require every s, began in @throttler.pacer.open { now - began < @throttler.pacer.gap(s) }
   claim @throttler.now() == now and @played == old @played + [entry]
   claim has_printed(old @lines(), @lines())
   claim every s: StreamId, v: ViewerId {
@@ -150,14 +152,14 @@ fn Replay.tick_until(edit self, now: MonotonicTime) {
   proved require now >= @throttler.now() and fits_a_trace(now - origin)
   claim before Throttler.tick(throttler, at) { throttler.next_tick() == at }
   claim @throttler.now() <= now
-  claim every _, gap in @throttler.pacer.open { now - gap.began < gap.length }
+  claim every s, began in @throttler.pacer.open { now - began < @throttler.pacer.gap(s) }
   claim identical(@throttler.waitlist, old @throttler.waitlist) and @played == old @played
   claim has_printed(old @lines(), @lines())
   claim every line in added(old @lines(), @lines()) { line is :upstream(_) | :notice(_) }
 
   while @throttler.next_tick() is some(due) and due <= now {
     invariant fits_a_trace(@throttler.now() - origin)
-    invariant every _, gap in @throttler.pacer.open { fits_a_trace(gap.began - origin) }
+    invariant every _, began in @throttler.pacer.open { fits_a_trace(began - origin) }
     invariant has_printed(old @lines(), @lines())
     invariant every i in old @lines().size..@lines().size {
       @lines()[i] is :upstream(_) | :notice(_)
@@ -205,16 +207,16 @@ pub fn Replay.finish(take self) -> Transcript {
   now = throttler.now()
   totals = throttler.totals()
   stalled = throttler.stalls.stall_after.map(_ => output.stall_count)
-  Closing { handover, due, notices } = throttler.close_with_stalls(now)
+  closing = throttler.close_with_stalls(now)
   summary = Summary {
     totals,
-    carried: handover.carried.size,
+    carried: closing.handover.carried.size,
     upstream: output.upstream_count,
     stalled,
   }
 
-  print_carried(edit output, take handover.carried, due, now)
-  print_notices(edit output, notices)
+  print_carried(edit output, closing, now)
+  print_notices(edit output, closing.notices)
   spec body = output.lines
   output.print(:total(summary))
   prove added(old @lines(), output.lines) == added(old @lines(), body) + [Line.total(summary)]
