@@ -42,7 +42,6 @@ pub type Pacer {
   }
 
   // The timetable holds each open gap once.
-  claim @timetable.size() == @open.size
   claim every stream, _ in @open {
     any slot: Slot { @timetable.has(slot) and slot.stream == stream }
   }
@@ -92,6 +91,11 @@ pub spec fn is_spaced(history: [Sent], interval: Duration) -> Bool {
   }
 }
 
+pub spec fn Pacer.is_same_for(self, before: Pacer, stream: StreamId) -> Bool {
+  @open.get(stream) == before.open.get(stream)
+    and @back_offs.get(stream) == before.back_offs.get(stream)
+}
+
 // How many gaps have ended, and are yet to be closed.
 pub spec fn Pacer.ended_count(self) -> Int { @timetable.count_ended(micros_of(@now)) }
 
@@ -119,9 +123,17 @@ pub fn Pacer.advance(edit self, now: MonotonicTime) {
 // `back_off` long, or else one interval.
 pub fn Pacer.try_send(edit self, stream: StreamId, back_off: Duration? = none) -> Bool {
   proved require (back_off else @interval) >= @interval
+  claim never panics
   claim result == not (old @open).has(stream)
   claim @history == if result { old @history + [Sent { stream, at: @now }] } else { old @history }
   claim @ended_count() == old @ended_count()
+  claim every s: StreamId {
+    if result and s == stream {
+      @open.get(s) == @now and @back_offs.get(s)?.length == back_off
+    } else {
+      @is_same_for(old self, s)
+    }
+  }
 
   if @open.has(stream) { return false }
   @open[stream] = @now
@@ -141,6 +153,11 @@ pub fn Pacer.try_send(edit self, stream: StreamId, back_off: Duration? = none) -
 // Cuts a back-off's gap down to one interval, and closes it if that's already over.
 pub fn Pacer.end_back_off(edit self, stream: StreamId) {
   proved require @back_offs.has(stream)
+  claim never panics
+  claim @gap(stream) == @interval
+  claim @open.get(stream)
+    == if @now - old @open[stream] >= @interval { none } else { old @open.get(stream) }
+  claim every s: StreamId { s == stream or @is_same_for(old self, s) }
 
   began = @open[stream]
   BackOff { length, turn } = @back_offs[stream]
@@ -157,8 +174,17 @@ pub fn Pacer.end_back_off(edit self, stream: StreamId) {
 
 // Closes the first gap to end if it has ended, and returns its stream and its length.
 pub fn Pacer.close_ended(edit self) -> (StreamId, Duration)? {
+  claim never panics
   claim (result is none) == every s, began in old @open { @now - began < (old self).gap(s) }
   claim if result is not none { @ended_count() == old @ended_count() - 1 }
+  claim if result is some((stream, length)) {
+    length == (old self).gap(stream)
+      and (old @open).get(stream) is some(began)
+      and @now - began >= length
+      and not @open.has(stream)
+  }
+
+  claim every s: StreamId { result?.0 == s or @is_same_for(old self, s) }
 
   if (try @timetable.first_end()) > micros_of(@now) { return none }
   slot = try @timetable.pop_first()

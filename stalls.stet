@@ -23,6 +23,48 @@ pub type Stalls {
   // When each stalled stream stalled.
   pub readonly since: Map<StreamId, MonotonicTime> = Map(),
   pub readonly notices: List<Notice> = [],
+  // Every notice that the forwarder has taken.
+  pub readonly taken: ProofOnly<List<Notice>> = proof_only([]),
+}
+  // The notices tell of exactly the stalls that there have been.
+  claim is_paired(@taken + @notices)
+  claim every s: StreamId { stalled_since(@taken + @notices, s) == @since.get(s) }
+
+  claim if @stall_after is none { @sends.is_empty() and @since.is_empty() and @notices == [] }
+
+// When the stream stalled, if these notices leave it stalled.
+pub spec fn stalled_since(notices: [Notice], stream: StreamId) -> MonotonicTime? {
+  last = try notices.last()
+  if last.stream != stream { return stalled_since(notices[..notices.size - 1], stream) }
+  if last.change is :stalled(_) { last.at } else { none }
+}
+
+// Each stream's notices begin and end a stall by turns, and each ending has its stall's length.
+pub spec fn is_paired(notices: [Notice]) -> Bool {
+  last = notices.last() else return true
+  earlier = notices[..notices.size - 1]
+  is_paired(earlier) and match last.change {
+    :stalled(_) => stalled_since(earlier, last.stream) is none
+    :ended(_, lasted) =>
+      stalled_since(earlier, last.stream) is some(since) and lasted == last.at - since
+  }
+}
+
+// Every stall that began has ended.
+pub spec fn is_complete(notices: [Notice]) -> Bool {
+  is_paired(notices) and every s: StreamId { stalled_since(notices, s) is none }
+}
+
+// `after` adds only notices that end a stall at `now`, in this way.
+pub spec fn adds_endings(
+  before: [Notice],
+  after: [Notice],
+  ending: StallEnding,
+  now: MonotonicTime,
+) -> Bool {
+  before.is_prefix_of(after) and every i in before.size..after.size {
+    after[i].at == now and after[i].change is :ended(how, _) and how == ending
+  }
 }
 
 pub fn Stalls.new(stall_after: StallAfter?, max_interval: Duration) -> Stalls {
@@ -31,6 +73,20 @@ pub fn Stalls.new(stall_after: StallAfter?, max_interval: Duration) -> Stalls {
 
 // Counts an upstream request, and stalls its stream if enough have gone unanswered before it.
 pub fn Stalls.count_send(edit self, stream: StreamId, waiting: Size, now: MonotonicTime) {
+  spec before = (old @sends).get(stream) else 0
+  spec is_counted = (old @stall_after) is some(enough) and before < enough
+  spec does_stall =
+    (old @stall_after) is not none and not is_counted and not (old @since).has(stream)
+
+  claim every s: StreamId {
+    @sends.get(s) == (if s == stream and is_counted { before + 1 } else { (old @sends).get(s) })
+      and @since.get(s) == if s == stream and does_stall { now } else { (old @since).get(s) }
+  }
+
+  claim @notices
+    == old @notices
+      + if does_stall { [Notice { stream, at: now, change: :stalled(waiting) }] } else { [] }
+
   limit = @stall_after else return
   count = @sends.get(stream) else 0
   if count < limit {
@@ -53,11 +109,24 @@ pub fn Stalls.forget(edit self, stream: StreamId, ending: StallEnding, now: Mono
   @notices.push(Notice { stream, at: now, change: :ended(ending, now - since) })
 }
 
-pub fn Stalls.take_notices(edit self) -> List<Notice> { replace(edit @notices, []) }
+pub fn Stalls.take_notices(edit self) -> List<Notice> {
+  @taken = proof_only(@taken + @notices)
+  replace(edit @notices, [])
+}
 
 // Ends every stall as unresolved, and returns all the notices that haven't been taken.
 pub fn Stalls.close(take self, now: MonotonicTime) -> List<Notice> {
+  claim is_complete(old @taken + result) and adds_endings(old @notices, result, :unresolved, now)
+
   var stalls = self
-  for stream in stalls.since.keys().sorted() { stalls.forget(stream, :unresolved, now) }
+  streams = stalls.since.keys().sorted()
+  for done, stream in streams {
+    invariant every s, _ in stalls.since { streams[done..].has(s) }
+    invariant stalls.taken == old @taken
+    invariant adds_endings(old @notices, stalls.notices, :unresolved, now)
+
+    stalls.forget(stream, :unresolved, now)
+  }
+
   stalls.take_notices()
 }

@@ -13,7 +13,8 @@ import maps
 import ./ids
 import ./pacer { BackOff, Pacer, Sent, end_time }
 import ./pending
-import ./stalls { Stalls }
+import ./stage { Stage, backs_off_for_stalls, stage_of }
+import ./stalls { Stalls, adds_endings, is_complete, stalled_since }
 import ./waitlist { Waitlist, after_ask, reports_each_once, times_reported }
 
 // The other modules are private, so callers get their types from here.
@@ -45,7 +46,22 @@ pub type Throttler {
     if @waitlist.wait(s, v) is some(wait) { wait.since <= @pacer.now }
   }
 
+  // A stream is stalled, or on its way there, only while someone waits on it.
+  claim every s: StreamId {
+    @waitlist.streams.has(s) or (@stalls.sends.get(s) else 0) == 0
+  }
+  claim every s, since in @stalls.since { @waitlist.streams.has(s) and since <= @pacer.now }
+
+  claim @stalls.max_interval >= @pacer.interval and backs_off_for_stalls(@pacer, @stalls)
+
   claim every method { @pacer.interval == old @pacer.interval }
+  claim every method {
+    @stalls.stall_after == old @stalls.stall_after
+      and @stalls.max_interval == old @stalls.max_interval
+  }
+
+  // A notice only counts as taken once it has been returned.
+  claim every method except [take_notices] { @stalls.taken == old @stalls.taken }
 
   // No call takes the time backward.
   claim every method { @pacer.now >= old @pacer.now }
@@ -94,6 +110,9 @@ pub fn Throttler.new(
 
   claim result.pacer.interval == interval and result.pacer.history == []
   claim result.waitlist.streams.is_empty() and result.totals() == Totals {}
+  claim result.stalls.stall_after == stall_after
+  claim result.stalls.max_interval == (max_interval else interval)
+  claim result.stalls.notices == [] and result.stalls.taken == []
   claim result.now() == MonotonicTime.distant_past()
 
   Throttler {
@@ -132,6 +151,14 @@ pub fn Throttler.request(
       Totals { ..old @totals(), repeats: old @totals().repeats + 1 }
     }
 
+  // It never begins or ends a stall, or changes an open gap.
+  claim @stalls.notices == old @stalls.notices
+  claim every s: StreamId {
+    before = (old self).stage(s)
+    @stage(s)
+      == if s == stream and result == :send_upstream { @after_send(before, now) } else { before }
+  }
+
   @pacer.advance(now)
   @waitlist.add(stream, viewer, now)
   if not @pacer.try_send(stream) { return :held }
@@ -154,6 +181,7 @@ pub fn Throttler.keyframe(edit self, stream: StreamId, now: MonotonicTime) -> Li
   claim every report in result { report.waited >= 0s }
   claim @totals() == Totals { ..old @totals(), answered: old @totals().answered + result.size }
   claim @pacer.history == old @pacer.history
+  claim @has_settled(old self, :recovered)
 
   @pacer.advance(now)
   forget(edit @pacer, edit @stalls, stream, :recovered)
@@ -174,20 +202,73 @@ pub fn Throttler.leave(edit self, viewer: ViewerId, now: MonotonicTime) -> List<
   claim every report in result { report.waited >= 0s }
   claim @totals() == Totals { ..old @totals(), dropped: old @totals().dropped + result.size }
   claim @pacer.history == old @pacer.history
+  claim @has_settled(old self, :deserted)
 
   @pacer.advance(now)
   reports = @waitlist.drop_viewer(viewer, now)
   if @stalls.stall_after is not none {
-    for stream in reports.map(report => report.stream).sorted() {
-      if @waitlist.waiting_on(stream) == 0 { forget(edit @pacer, edit @stalls, stream, :deserted) }
-    }
+    desert(edit @pacer, edit @stalls, emptied_streams(@waitlist, reports))
   }
 
   reports
 }
 
+// The streams of these reports that nobody waits on any more, in byte order.
+fn emptied_streams(waitlist: Waitlist, reports: [Report]) -> List<StreamId> {
+  claim every s: StreamId {
+    result.has(s) == (reports.any(report => report.stream == s) and not waitlist.streams.has(s))
+  }
+
+  reports.map(report => report.stream).filter(stream => waitlist.waiting_on(stream) == 0).sorted()
+}
+
+fn desert(edit pacer: Pacer, edit stalls: Stalls, streams: [StreamId]) {
+  proved require backs_off_for_stalls(pacer, stalls)
+  claim never panics
+  claim backs_off_for_stalls(pacer, stalls)
+  claim adds_endings(old stalls.notices, stalls.notices, :deserted, pacer.now)
+  claim every s: StreamId {
+    before = stage_of(old pacer, old stalls, s)
+    stage_of(pacer, stalls, s)
+      == if streams.has(s) { before.after_last_wait(pacer.now, pacer.interval) } else { before }
+  }
+
+  for done, stream in streams {
+    invariant backs_off_for_stalls(pacer, stalls)
+    invariant adds_endings(old stalls.notices, stalls.notices, :deserted, pacer.now)
+    invariant every s: StreamId {
+      before = stage_of(old pacer, old stalls, s)
+      stage_of(pacer, stalls, s)
+        == if streams[..done].has(s) {
+          before.after_last_wait(pacer.now, pacer.interval)
+        } else {
+          before
+        }
+    }
+
+    forget(edit pacer, edit stalls, stream, :deserted)
+  }
+}
+
 // Nobody waits on the stream any more, which ends any stall and its back-off.
 fn forget(edit pacer: Pacer, edit stalls: Stalls, stream: StreamId, ending: StallEnding) {
+  proved require backs_off_for_stalls(pacer, stalls)
+  claim never panics
+  claim backs_off_for_stalls(pacer, stalls)
+  claim every s: StreamId {
+    before = stage_of(old pacer, old stalls, s)
+    stage_of(pacer, stalls, s)
+      == if s == stream { before.after_last_wait(pacer.now, pacer.interval) } else { before }
+  }
+
+  claim stalls.notices
+    == old stalls.notices
+      + if (old stalls.since).get(stream) is some(since) {
+        [Notice { stream, at: pacer.now, change: :ended(ending, pacer.now - since) }]
+      } else {
+        []
+      }
+
   if stalls.since.has(stream) { pacer.end_back_off(stream) }
   stalls.forget(stream, ending, pacer.now)
 }
@@ -222,6 +303,19 @@ pub fn Throttler.tick(edit self, now: MonotonicTime) -> List<StreamId> {
   // No gap that has ended is left open, to hold back a later request.
   claim every s, began in @pacer.open { now - began < @pacer.gap(s) }
 
+  // It asks for just the streams whose gaps have ended, and only those can stall or back off.
+  claim every s: StreamId {
+    result.has(s) == ((old self).stage(s).is_due(now) and @waitlist.streams.has(s))
+  }
+
+  claim every s: StreamId {
+    before = (old self).stage(s)
+    @stage(s) == if before.is_due(now) { @after_gap(before, s, now) } else { before }
+  }
+
+  // The new notices are of those stalls, in the order of the result.
+  claim @stalls.notices == old @stalls.notices + (old self).stall_notices(result, now)
+
   // A timer that follows `next_tick` never spins.
   claim if @next_tick() is some(due) { due > now }
 
@@ -229,6 +323,17 @@ pub fn Throttler.tick(edit self, now: MonotonicTime) -> List<StreamId> {
   var resend = List<StreamId>()
   while @pacer.close_ended() is some((stream, last_gap)) {
     decreases @pacer.ended_count()
+    invariant backs_off_for_stalls(@pacer, @stalls)
+    invariant @stalls.notices == old @stalls.notices + (old self).stall_notices(resend, now)
+    invariant every s: StreamId {
+      before = (old self).stage(s)
+      after = stage_of(@pacer, @stalls, s)
+      if before.is_due(now) and not after.is_due(now) {
+        after == (old self).after_gap(before, s, now) and resend.has(s) == @waitlist.streams.has(s)
+      } else {
+        after == before and not resend.has(s)
+      }
+    }
 
     waiting = @waitlist.waiting_on(stream)
     if waiting == 0 { continue }
@@ -241,9 +346,22 @@ pub fn Throttler.tick(edit self, now: MonotonicTime) -> List<StreamId> {
 
 // Returns the notices of the stalls that have begun or ended since this was last called, in order.
 // `tick`, `keyframe` and `leave` can add to them.
-pub fn Throttler.take_notices(edit self) -> List<Notice> { @stalls.take_notices() }
+pub fn Throttler.take_notices(edit self) -> List<Notice> {
+  claim never panics
+  claim result == old @stalls.notices and @stalls.notices == []
+  claim @stalls.taken == old @stalls.taken + result
+  claim identical(@pacer, old @pacer) and identical(@waitlist, old @waitlist)
+  claim identical(@stalls.since, old @stalls.since) and identical(@stalls.sends, old @stalls.sends)
 
-pub fn Throttler.is_stalled(self, stream: StreamId) -> Bool { @stalls.since.has(stream) }
+  @stalls.take_notices()
+}
+
+pub fn Throttler.is_stalled(self, stream: StreamId) -> Bool {
+  claim result == (stalled_since(@stalls.taken + @stalls.notices, stream) is not none)
+  claim if result { @waiting_on(stream) > 0 }
+
+  @stalls.since.has(stream)
+}
 
 // Ends the throttler, and reports each request that's still waiting as carried. If stalls are on,
 // call `close_with_stalls` instead, since a Handover has no room for the last notices.
@@ -260,6 +378,16 @@ pub fn Throttler.close_with_stalls(take self, now: MonotonicTime) -> Closing {
   require now >= @now()
   claim never panics
   claim (old self).hands_over(result.handover, now)
+  claim is_complete(old @stalls.taken + result.notices)
+  claim adds_endings(old @stalls.notices, result.notices, :unresolved, now)
+  claim every s, began in old @pacer.open {
+    gap = (old @pacer).gap(s)
+    if result.due(s) is some(due) {
+      due - began == gap
+    } else {
+      MonotonicTime.distant_future() - began < gap
+    }
+  }
 
   Throttler { pacer, waitlist, stalls } = take self
   Closing {
@@ -268,20 +396,6 @@ pub fn Throttler.close_with_stalls(take self, now: MonotonicTime) -> Closing {
     interval: pacer.interval,
     back_offs: pacer.back_offs,
   }
-}
-
-// The handover reports each waiting request once, as carried at `now`, and lists every open gap.
-internal spec fn Throttler.hands_over(self, handover: Handover, now: MonotonicTime) -> Bool {
-  Handover { carried, last_sent } = handover
-  has_each_once = every s: StreamId, v: ViewerId {
-    times_reported(carried, s, v) == if @waitlist.wait(s, v) is none { 0 } else { 1 }
-  }
-
-  has_each_once
-    and @waitlist.ended_as(carried, :carried, now)
-    and carried.size == @totals().received - @totals().answered - @totals().dropped
-    and (every report in carried { report.waited >= 0s and last_sent.has(report.stream) })
-    and last_sent == @pacer.open
 }
 
 // The time of the latest call.
@@ -301,4 +415,68 @@ pub fn Throttler.waiting_on(self, stream: StreamId) -> Size {
   claim result == if @waitlist.streams.get(stream) is some(viewers) { viewers.size } else { 0 }
 
   @waitlist.waiting_on(stream)
+}
+
+// The rest is only for claims.
+
+internal spec fn Throttler.stage(self, stream: StreamId) -> Stage {
+  stage_of(@pacer, @stalls, stream)
+}
+
+internal spec fn Throttler.after_send(self, before: Stage, now: MonotonicTime) -> Stage {
+  before.after_send(now, @pacer.interval, @stalls.stall_after, @stalls.max_interval)
+}
+
+// A stream whose gap has ended is asked for again if someone waits, and otherwise its gap closes.
+internal spec fn Throttler.after_gap(
+  self,
+  before: Stage,
+  stream: StreamId,
+  now: MonotonicTime,
+) -> Stage {
+  if @waitlist.streams.has(stream) {
+    @after_send(before, now)
+  } else {
+    Stage { ..before, asked_at: none }
+  }
+}
+
+// The notices that are owed if these streams are asked for at `now`.
+internal spec fn Throttler.stall_notices(
+  self,
+  streams: [StreamId],
+  now: MonotonicTime,
+) -> [Notice] {
+  streams.flat_map(stream => if @stage(stream).is_about_to_stall(@stalls.stall_after) {
+    [Notice { stream, at: now, change: :stalled(@waitlist.waiting_on(stream)) }]
+  } else {
+    []
+  })
+}
+
+// Each stall that nobody waits on any more has ended in this way, and the other streams are as they
+// were.
+internal spec fn Throttler.has_settled(self, before: Throttler, ending: StallEnding) -> Bool {
+  adds_endings(before.stalls.notices, @stalls.notices, ending, @now()) and every s: StreamId {
+    @stage(s)
+      == if @waitlist.streams.has(s) {
+        before.stage(s)
+      } else {
+        before.stage(s).after_last_wait(@now(), @pacer.interval)
+      }
+  }
+}
+
+// The handover reports each waiting request once, as carried at `now`, and lists every open gap.
+internal spec fn Throttler.hands_over(self, handover: Handover, now: MonotonicTime) -> Bool {
+  Handover { carried, last_sent } = handover
+  has_each_once = every s: StreamId, v: ViewerId {
+    times_reported(carried, s, v) == if @waitlist.wait(s, v) is none { 0 } else { 1 }
+  }
+
+  has_each_once
+    and @waitlist.ended_as(carried, :carried, now)
+    and carried.size == @totals().received - @totals().answered - @totals().dropped
+    and (every report in carried { report.waited >= 0s and last_sent.has(report.stream) })
+    and last_sent == @pacer.open
 }

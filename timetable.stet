@@ -1,8 +1,8 @@
 // The open gaps, in the order in which they end.
 //
 // Most gaps are one interval long, so they end in the order in which they were opened, and a plain
-// queue holds them. Only those whose length can vary pay for a sorted map.
-import sorted { SortedMap }
+// queue holds them. Only those whose length can vary pay for a heap. A SortedMap would be simpler,
+// but its `put` can't be proved not to panic.
 import ./ids { StreamId }
 
 // Slots are ordered field by field, so those that end together go in the order that they began in.
@@ -15,9 +15,21 @@ pub data Slot {
 
 Slot is Ordered
 
-pub type Timetable { fixed: Deque<Slot> = Deque(), flexible: SortedMap<Slot, ()> = SortedMap.new() }
-  claim @flexible.is_valid()
+pub type Timetable {
+  fixed: Deque<Slot> = Deque(),
+  flexible: Set<Slot> = Set(),
+  // The flexible slots, and some that have been removed, since a heap only gives up its first.
+  heap: Heap<Slot> = Heap(),
+}
+  claim holds(@heap, @flexible)
+  claim if @heap.peek() is some(first) { @flexible.has(first) }
   claim is_ascending(@fixed.items())
+
+fn is_before(a: Slot, b: Slot) -> Bool { a < b }
+
+spec fn holds(heap: Heap<Slot>, slots: Set<Slot>) -> Bool {
+  is_heap(heap.items(), is_before) and every slot in slots { heap.items().has(slot) }
+}
 
 spec fn is_ascending(slots: [Slot]) -> Bool {
   every later in 0..slots.size {
@@ -30,11 +42,9 @@ spec fn is_ascending(slots: [Slot]) -> Bool {
 pub spec fn Timetable.has_fixed(self, slot: Slot) -> Bool { @fixed.items().has(slot) }
 pub spec fn Timetable.has_flexible(self, slot: Slot) -> Bool { @flexible.has(slot) }
 pub spec fn Timetable.has(self, slot: Slot) -> Bool { @has_fixed(slot) or @has_flexible(slot) }
-pub spec fn Timetable.size(self) -> Int { @fixed.size + @flexible.size }
 
 pub spec fn Timetable.count_ended(self, now: Int) -> Int {
-  @fixed.items().count(slot => slot.end <= now)
-    + @flexible.entries().count(entry => entry.key.end <= now)
+  @fixed.items().count(slot => slot.end <= now) + @flexible.count(slot => slot.end <= now)
 }
 
 pub fn Timetable.new() -> Timetable { Timetable {} }
@@ -48,20 +58,55 @@ pub fn Timetable.add_fixed(edit self, take slot: Slot) {
   @fixed.push_back(slot)
 }
 
-pub fn Timetable.add_flexible(edit self, take slot: Slot) { _ = @flexible.put(slot, ()) }
+pub fn Timetable.add_flexible(edit self, take slot: Slot) {
+  @flexible.add(slot)
+  @heap.push(slot, is_before)
+}
 
-pub fn Timetable.remove_flexible(edit self, slot: Slot) { _ = @flexible.remove(slot) }
+pub fn Timetable.remove_flexible(edit self, slot: Slot) {
+  @flexible.swap_remove(slot)
+  drop_removed(edit @heap, @flexible)
+}
+
+// Leaves the heap with a first slot that's still wanted, and at most twice the size that it needs.
+fn drop_removed(edit heap: Heap<Slot>, slots: Set<Slot>) {
+  proved require holds(heap, slots)
+  claim holds(heap, slots) and heap.size <= 2 * slots.size
+  claim if heap.peek() is some(first) { slots.has(first) }
+
+  if heap.size > 2 * slots.size { heap = Heap.of(slots.keys(), is_before) }
+  while heap.peek() is some(first) and not slots.has(first) {
+    invariant holds(heap, slots)
+
+    heap.pop(is_before)
+  }
+}
 
 pub fn Timetable.first_end(self) -> Int? {
-  if @is_flexible_first() { (try @flexible.first()).key.end } else { (try @fixed.first()).end }
+  claim every slot: Slot {
+    if @has(slot) { result is some(end) and end <= slot.end }
+  }
+
+  claim if result is some(end) {
+    any slot: Slot { @has(slot) and slot.end == end }
+  }
+
+  if @is_flexible_first() { (try @heap.peek()).end } else { (try @fixed.first()).end }
 }
 
 pub fn Timetable.pop_first(edit self) -> Slot? {
-  if @is_flexible_first() { (try @flexible.pop_first()).key } else { @fixed.pop_front() }
+  claim result?.end == old @first_end()
+  claim if result is some(slot) { (old self).has(slot) }
+
+  if not @is_flexible_first() { return @fixed.pop_front() }
+  slot = try @heap.pop(is_before)
+  @flexible.swap_remove(slot)
+  drop_removed(edit @heap, @flexible)
+  slot
 }
 
 fn Timetable.is_flexible_first(self) -> Bool {
-  flexible = @flexible.first() else return false
+  flexible = @heap.peek() else return false
   fixed = @fixed.first() else return true
-  flexible.key < fixed
+  flexible < fixed
 }

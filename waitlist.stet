@@ -139,6 +139,9 @@ pub fn Waitlist.drop_viewer(edit self, viewer: ViewerId, now: MonotonicTime) -> 
   claim reports_each_once(old self, self, result)
   claim (old self).ended_as(result, :dropped, now)
   claim @totals == Totals { ..old @totals, dropped: old @totals.dropped + result.size }
+  claim every s: StreamId {
+    (old @streams).has(s) == (@streams.has(s) or result.any(report => report.stream == s))
+  }
 
   var reports = List<Report>()
   streams = @by_viewer.streams_of(viewer)
