@@ -42,7 +42,8 @@ Any call may change `next_tick()`, so read it again after each. `waiting()`, `wa
 and `totals()` give the counts.
 
 Nothing is sent for a carried request unless you send it. Ask for its stream one interval after its
-time in `handover.last_sent`, and for no stream that's listed there any sooner.
+time in `handover.last_sent`, and for no stream that's listed there any sooner. With stalls on,
+`closing.due(stream)` gives the time.
 
 ### Stalls
 Stalls are off unless you pass `stall_after`, from 1 to 1,000,000. A stream then stalls when that
@@ -147,31 +148,43 @@ These hold for one throttler, through any sequence of calls that return:
   and the number of times that its viewer asked again.
 - A keyframe answers everyone who waits on its stream, and nobody else. A departure drops all of
   that viewer's requests, and no others. Closing reports all the rest as carried.
-- After a `tick`, every stream that has a waiting viewer was asked for less than an interval ago.
-  `tick` never asks for a stream that nobody waits on.
-- `next_tick` is exactly when the next interval ends. After a `tick` it's later than that `tick`, or
+- The stall settings play no part in how or when a request ends.
+- After a `tick`, every stream that has a waiting viewer was asked for less than an interval ago, or
+  less than the maximum if it's stalled. `tick` asks for exactly the streams whose gaps have ended
+  and that someone waits on.
+- A stream stalls exactly when a `tick` asks for it after `stall_after` upstream requests, counted
+  since nobody waited on it. It's stalled only while someone waits on it, and until nobody does.
+- Each stall has one notice when it begins, with the number waiting, and one when it ends, with how
+  it ended and how long it lasted. Each notice is returned once, and closing ends every stall.
+- A stalled stream's gap is twice its last, up to the maximum, and any other's is one interval.
+  A request never changes an open gap. When a stall ends its gap shrinks to one interval, and if
+  that's over, the next request goes at once. `Closing.due` is the end of a stream's gap.
+- `next_tick` is exactly when the next gap ends. After a `tick` it's later than that `tick`, or
   none, so a timer that follows it never spins.
 - Every call records its time, which the next call's is checked against. No wait is negative.
 - The number of waiting viewers equals the requests received, minus those answered and dropped.
   Closing reports that many. NOTES.md says how a repeated ask is counted.
-- `request`, `keyframe`, `leave`, `tick` and `close` never panic, except by the run-time checks
-  below. So no request is turned away.
+- `request`, `keyframe`, `leave`, `tick`, `take_notices` and both ways of closing never panic,
+  except by the run-time checks below. So no request is turned away.
 
-Calling `tick` on time, and sending what you're told to when you're told to, is up to you.
+Calling `tick` on time, taking the notices, and sending what you're told to when you're told to, is
+up to you.
 
 These hold for the command's standard output, given the entries that it read from the trace. Its
 rules are in src/throttle/account.stet, and its format is in transcript.stet beside that.
 - Each upstream request that the throttler allows is printed once, in order, and no other is. Two
   for the same stream are at least the interval apart.
-- It ticks exactly when each interval ends, ahead of an event at that time. Each tick moves the time
+- It ticks exactly when each gap ends, ahead of an event at that time. Each tick moves the time
   forward.
 - When a replay finishes, each request has had exactly one line, with its true ending, time, wait
   and number of asks. Every `request` in the trace is counted in one such line. Requests that end
   together come longest wait first.
+- Each of the throttler's notices is printed once, in order, up to the last event. When a replay
+  finishes, every `stalled` line has been followed by one line that ends that stall, with its length.
 - The last line's totals count the lines above it. Received is answered plus dropped plus carried,
   and received plus repeated is the number of `request`s in the trace.
-- "rides upstream at" is later than the trace's last event, and one interval after an upstream
-  request that was printed for that stream.
+- "rides upstream at" is later than the trace's last event, and is the end of that stream's present
+  gap. That's from one interval to the maximum after an upstream request that was printed for it.
 - A line that's refused, as malformed or out of order, stops the replay with no carried lines or
   totals. Once the options are read, and unless output is lost, the exit code is 0 exactly when the
   replay finished.
@@ -180,13 +193,18 @@ rules are in src/throttle/account.stet, and its format is in transcript.stet bes
 - No trace makes it give the throttler a time that runs backward.
 
 **Checked at run time:** in the library, the interval is positive, and no call's time is earlier
-than the one before. Breaking either is a panic. So is a count that passes 2^56.
+than the one before. The stall settings are within their limits, `max_interval` comes with
+`stall_after`, and plain `close` is only called with stalls off. Breaking any of those is a panic.
+So is a count that passes 2^56.
 
 **Only tested:**
 - Reading the options, splitting the trace into lines, and turning each line into an entry, skipping
   it or refusing it. So it's only tested that a good trace is accepted, with all of its events.
 - The order of requests that end together with equal waits, and of streams that are sent again
-  together. The whole output is compared with a plain model's on generated traces.
+  together. The order of stalls that end together, and where a notice's line falls among the other
+  lines. The whole output is compared with a plain model's on generated traces.
+- That `--stall-after` reaches the throttler, that the totals say `0 stalled` only with stalls on,
+  and that a bad line leaves no `unresolved` lines.
 - The error messages, which error gets which exit code, and noticing that output was lost.
 - That long traces are replayed quickly, and that reading `next_tick` or a count stays quick with
-  many streams and viewers.
+  many streams and viewers, and with 200,000 stalled streams.

@@ -188,6 +188,12 @@ pub fn Pacer.close_ended(edit self) -> (StreamId, Duration)? {
 
   if (try @timetable.first_end()) > micros_of(@now) { return none }
   slot = try @timetable.pop_first()
+
+  // The other streams keep their slots.
+  prove every other: Slot {
+    other == slot or @timetable.has(other) == (old @timetable).has(other)
+  }
+
   @open.swap_remove(slot.stream)
   length = @back_offs.swap_remove(slot.stream)?.length else @interval
   (slot.stream, length)

@@ -30,7 +30,9 @@ pub type Stalls {
   claim is_paired(@taken + @notices)
   claim every s: StreamId { stalled_since(@taken + @notices, s) == @since.get(s) }
 
-  claim if @stall_after is none { @sends.is_empty() and @since.is_empty() and @notices == [] }
+  claim if @stall_after is none {
+    @sends.is_empty() and @since.is_empty() and @taken + @notices == []
+  }
 
 // When the stream stalled, if these notices leave it stalled.
 pub spec fn stalled_since(notices: [Notice], stream: StreamId) -> MonotonicTime? {
@@ -117,6 +119,7 @@ pub fn Stalls.take_notices(edit self) -> List<Notice> {
 // Ends every stall as unresolved, and returns all the notices that haven't been taken.
 pub fn Stalls.close(take self, now: MonotonicTime) -> List<Notice> {
   claim is_complete(old @taken + result) and adds_endings(old @notices, result, :unresolved, now)
+  claim if old @stall_after is none { result == [] }
 
   var stalls = self
   streams = stalls.since.keys().sorted()

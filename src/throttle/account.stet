@@ -1,9 +1,10 @@
 // What has to be true of a replay's output. Only claims use this module.
 import /ids { StreamId, ViewerId }
-import /pacer { is_spaced }
+import /pacer { Pacer, Sent, is_spaced }
 import /pending { Ending, Report }
+import /stalls { is_complete }
 import ./trace { Entry, Event }
-import ./transcript { Line, added, origin, reports_in, sends_in }
+import ./transcript { Line, added, notices_in, origin, reports_in, sends_in, stalls_in }
 import /waitlist { Wait, Waitlist, after_ask, reports_each_once, times_reported }
 
 // What an event at `now` makes of one viewer's wait on one stream.
@@ -62,6 +63,7 @@ pub spec fn adds_up(lines: [Line], entries: [Entry]) -> Bool {
   lines.last() is some(:total(summary))
     and lines.count(line => line is :total(_)) == 1
     and summary.upstream == sends_in(lines).size
+    and (summary.stalled else 0) == stalls_in(lines)
     and summary.totals.answered == count_ended(lines, :answered)
     and summary.totals.dropped == count_ended(lines, :dropped)
     and summary.carried == count_ended(lines, :carried)
@@ -83,6 +85,18 @@ pub spec fn rides_after(
       ended.at == end and rides_at - end >= 1ms and any sent in sends_in(lines) {
         sent.stream == ended.report.stream and interval <= rides_at - sent.at <= longest
       }
+    }
+  }
+}
+
+// Each carried request is reported now, and rides upstream at the end of its stream's present gap.
+pub spec fn rides_at_gap_end(lines: [Line], pacer: Pacer) -> Bool {
+  every line in lines {
+    if line is :carried(ended, rides_at) {
+      stream = ended.report.stream
+      ended.at == pacer.now
+        and pacer.open.get(stream) is some(began)
+        and rides_at - began == pacer.gap(stream)
     }
   }
 }
@@ -125,8 +139,32 @@ pub spec fn is_full_account(
 ) -> Bool {
   is_spaced(sends_in(lines), interval)
     and has_every_ask(lines, entries)
+    and is_complete(notices_in(lines))
     and adds_up(lines, entries)
     and rides_after(lines, end, interval, longest)
+}
+
+pub proof fn gap_ends_are_later(lines: [Line], pacer: Pacer, longest: Duration) {
+  require rides_at_gap_end(lines, pacer) and sends_in(lines) == pacer.history
+  require every s, began in pacer.open {
+    pacer.gap(s) - (pacer.now - began) >= 1ms and pacer.gap(s) <= longest
+  }
+
+  claim rides_after(lines, pacer.now, pacer.interval, longest)
+
+  prove every s, began in pacer.open { sends_in(lines).has(Sent { stream: s, at: began }) }
+}
+
+// Printing lines that hold no reports leaves the reports that were added as they were.
+pub proof fn same_new_reports(before: [Line], middle: [Line], after: [Line]) {
+  require before.is_prefix_of(middle) and middle.is_prefix_of(after)
+  require every line in added(middle, after) { line is :notice(_) | :total(_) }
+
+  claim added(before, after) == added(before, middle) + added(middle, after)
+  claim reports_in(added(before, after)) == reports_in(added(before, middle))
+
+  prove added(before, after) == added(before, middle) + added(middle, after)
+  prove reports_in(added(middle, after)) == []
 }
 
 // How the counts change when the lines added to `before` are true reports with one ending.

@@ -2,14 +2,20 @@
 // happens a line at a time.
 import ./account {
   after_event, ask_count, asks_in, asks_reported, asks_waiting, count_ended, count_new_reports,
-  ending_by, is_full_account, is_longest_wait_first, tells_of,
+  ending_by, gap_ends_are_later, is_full_account, is_longest_wait_first, rides_at_gap_end,
+  same_new_reports, tells_of,
 }
-import ./batches { print_carried, print_notices, print_reports, print_sends }
+import ./batches {
+  print_carried, print_notices, print_reports, print_sends, stall_notices_are_in_order,
+}
 import /ids { StreamId, ViewerId }
 import /pacer { Sent }
 import /throttler { StallAfter, Throttler }
 import ./trace { Entry, Problem }
-import ./transcript { Line, Summary, Transcript, added, has_printed, origin, reports_in, sends_in }
+import ./transcript {
+  Line, Summary, Transcript, added, has_printed, notices_in, origin, reports_in, sends_in,
+  stalls_in,
+}
 import /waitlist { times_reported }
 
 pub type IntervalMs = Int where 1 <= it <= trace.max_ms
@@ -21,6 +27,9 @@ pub type Replay {
 }
   // Each upstream request has been printed once, in order, and no other has.
   claim sends_in(@transcript.lines) == @throttler.pacer.history
+
+  // So has each notice.
+  claim notices_in(@transcript.lines) == @throttler.stalls.taken and @throttler.stalls.notices == []
 
   // Each ask so far is either in a printed report or still waiting.
   claim every s: StreamId, v: ViewerId {
@@ -45,8 +54,13 @@ pub type Replay {
   // Every time is one that a trace could have, so printing it loses nothing, and no sum clamps.
   claim fits_a_trace(@throttler.pacer.interval) and fits_a_trace(@throttler.now() - origin)
   claim every _, began in @throttler.pacer.open { fits_a_trace(began - origin) }
+  claim fits_a_trace(@throttler.stalls.max_interval)
+  claim every s: StreamId { fits_a_trace(@throttler.pacer.gap(s)) }
 
   claim every method { @throttler.pacer.interval == old @throttler.pacer.interval }
+  claim every method {
+    @throttler.stalls.max_interval == old @throttler.stalls.max_interval
+  }
 
 spec fn fits_a_trace(time: Duration) -> Bool {
   time.micros() % 1000 == 0 and time <= trace.max_ms * 1ms
@@ -65,6 +79,8 @@ pub fn Replay.new(
 
   claim result.lines() == [] and result.played == []
   claim result.throttler.pacer.interval == interval_ms * 1ms
+  claim result.throttler.stalls.stall_after == stall_after
+  claim result.throttler.stalls.max_interval == (max_interval_ms else interval_ms) * 1ms
 
   throttler = Throttler(interval_ms * 1ms, stall_after, max_interval_ms.map(ms => ms * 1ms))
   Replay { throttler, transcript: Transcript() }
@@ -128,7 +144,16 @@ fn Replay.apply(edit self, entry: Entry, now: MonotonicTime) {
     :leave(viewer) => print_reports(edit @transcript, @throttler.leave(viewer, now), now)
   }
 
+  spec reported = @transcript.lines
+  prove tells_of(
+    added(old @transcript.lines, reported),
+    old @throttler.waitlist,
+    @throttler.waitlist,
+    entry.event,
+    now,
+  )
   print_notices(edit @transcript, @throttler.take_notices())
+  proof same_new_reports(old @transcript.lines, reported, @transcript.lines)
   @played = proof_only(@played + [entry])
 
   prove tells_of(
@@ -160,6 +185,7 @@ fn Replay.tick_until(edit self, now: MonotonicTime) {
   while @throttler.next_tick() is some(due) and due <= now {
     invariant fits_a_trace(@throttler.now() - origin)
     invariant every _, began in @throttler.pacer.open { fits_a_trace(began - origin) }
+    invariant every s: StreamId { fits_a_trace(@throttler.pacer.gap(s)) }
     invariant has_printed(old @lines(), @lines())
     invariant every i in old @lines().size..@lines().size {
       @lines()[i] is :upstream(_) | :notice(_)
@@ -167,7 +193,9 @@ fn Replay.tick_until(edit self, now: MonotonicTime) {
 
     spec last_time = @throttler.now()
     prove fits_a_trace(due - origin)
+    spec before = @throttler
     streams = @throttler.tick(due)
+    proof stall_notices_are_in_order(before, streams, due)
     print_sends(edit @transcript, streams, @throttler.take_notices(), due)
 
     // The loop never spins. `claim terminates` can't say so, since printing may wait for a reader,
@@ -194,6 +222,7 @@ pub fn Replay.finish(take self) -> Transcript {
     end,
   )
   claim is_longest_wait_first(reports_in(added(old @lines(), result.lines)))
+  claim rides_at_gap_end(result.lines, old @throttler.pacer)
   claim is_full_account(
     result.lines,
     old @played,
@@ -201,6 +230,9 @@ pub fn Replay.finish(take self) -> Transcript {
     old @throttler.stalls.max_interval,
     end,
   )
+
+  // These are all whole milliseconds, so a gap that hasn't ended has at least one left.
+  prove every s, began in @throttler.pacer.open { @throttler.pacer.gap(s) - (end - began) >= 1ms }
 
   Replay { throttler, transcript: so_far, .. } = take self
   var output = so_far
@@ -216,11 +248,21 @@ pub fn Replay.finish(take self) -> Transcript {
   }
 
   print_carried(edit output, closing, now)
+  spec reported = output.lines
+  spec last_notices = closing.notices
   print_notices(edit output, closing.notices)
   spec body = output.lines
+  proof same_new_reports(old @lines(), reported, body)
   output.print(:total(summary))
-  prove added(old @lines(), output.lines) == added(old @lines(), body) + [Line.total(summary)]
-  prove reports_in(added(old @lines(), output.lines)) == reports_in(added(old @lines(), body))
+  proof same_new_reports(old @lines(), body, output.lines)
+  prove notices_in(output.lines) == old @throttler.stalls.taken + last_notices
+  prove stalls_in(output.lines) == stalls_in(old @lines())
+  prove every line in output.lines {
+    if line is :carried(_, _) { added(old @lines(), reported).has(line) }
+  }
+
+  prove rides_at_gap_end(output.lines, old @throttler.pacer)
+  proof gap_ends_are_later(output.lines, old @throttler.pacer, old @throttler.stalls.max_interval)
   proof count_new_reports(old @lines(), output.lines, old @throttler.waitlist, :carried, now)
   output
 }
