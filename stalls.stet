@@ -125,8 +125,6 @@ pub fn Stalls.close(take self, now: MonotonicTime) -> List<Notice> {
   streams = stalls.since.keys().sorted()
   for done, stream in streams {
     invariant every s, _ in stalls.since { streams[done..].has(s) }
-    invariant stalls.taken == old @taken
-    invariant adds_endings(old @notices, stalls.notices, :unresolved, now)
 
     stalls.forget(stream, :unresolved, now)
   }

@@ -234,8 +234,6 @@ fn desert(edit pacer: Pacer, edit stalls: Stalls, streams: [StreamId]) {
   }
 
   for done, stream in streams {
-    invariant backs_off_for_stalls(pacer, stalls)
-    invariant adds_endings(old stalls.notices, stalls.notices, :deserted, pacer.now)
     invariant every s: StreamId {
       before = stage_of(old pacer, old stalls, s)
       stage_of(pacer, stalls, s)

@@ -151,8 +151,6 @@ pub proof fn gap_ends_are_later(lines: [Line], pacer: Pacer, longest: Duration) 
   }
 
   claim rides_after(lines, pacer.now, pacer.interval, longest)
-
-  prove every s, began in pacer.open { sends_in(lines).has(Sent { stream: s, at: began }) }
 }
 
 // Printing lines that hold no reports leaves the reports that were added as they were.
@@ -162,9 +160,6 @@ pub proof fn same_new_reports(before: [Line], middle: [Line], after: [Line]) {
 
   claim added(before, after) == added(before, middle) + added(middle, after)
   claim reports_in(added(before, after)) == reports_in(added(before, middle))
-
-  prove added(before, after) == added(before, middle) + added(middle, after)
-  prove reports_in(added(middle, after)) == []
 }
 
 // How the counts change when the lines added to `before` are true reports with one ending.

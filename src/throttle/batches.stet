@@ -68,12 +68,7 @@ pub proof fn stall_notices_are_in_order(
 ) {
   claim are_in_order(throttler.stall_notices(streams, now), streams)
 
-  if streams.size > 0 {
-    stall_notices_are_in_order(throttler, streams[1..], now)
-    prove streams == [streams[0]] + streams[1..]
-    prove throttler.stall_notices(streams, now)
-      == throttler.stall_notices([streams[0]], now) + throttler.stall_notices(streams[1..], now)
-  }
+  if streams.size > 0 { stall_notices_are_in_order(throttler, streams[1..], now) }
 }
 
 pub fn print_notices(edit output: Transcript, take notices: List<Notice>) {
