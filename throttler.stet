@@ -364,12 +364,17 @@ pub fn Throttler.is_stalled(self, stream: StreamId) -> Bool {
 // Ends the throttler, and reports each request that's still waiting as carried. If stalls are on,
 // call `close_with_stalls` instead, since a Handover has no room for the last notices.
 pub fn Throttler.close(take self, now: MonotonicTime) -> Handover {
-  require now >= @now() and @stalls.stall_after is none
-  claim never panics
-  claim (old self).hands_over(result, now)
+  require now >= @now()
+  claim never panics except [refuse_with_stalls]
+  claim before refuse_with_stalls() { old @stalls.stall_after is not none }
+  claim old @stalls.stall_after is none and (old self).hands_over(result, now)
 
+  // This isn't a `require`, which a forwarder that proves its guards would have no way to meet.
+  if @stalls.stall_after is not none { refuse_with_stalls() }
   @close_with_stalls(now).handover
 }
+
+fn refuse_with_stalls() -> never { panic("stalls are on, so call close_with_stalls") }
 
 // Closes a throttler whose stalls are on or off, and reports each stall that's left as unresolved.
 pub fn Throttler.close_with_stalls(take self, now: MonotonicTime) -> Closing {

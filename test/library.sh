@@ -80,3 +80,20 @@ END
 
 stet run src/main.stet > out
 diff expected out
+
+# A forwarder without stalls that proves its guards has nothing to prove about stalls.
+rm src/rest.stet
+cat > src/main.stet <<'END'
+must only panic explicitly
+
+import media/throttler { Throttler }
+
+pub fn shut_down(take throttler: Throttler) -> Int {
+  now = throttler.now()
+  throttler.close(now).carried.size
+}
+
+fn main() { Console.print("{shut_down(Throttler(100ms))}") }
+END
+
+stet prove
