@@ -1,7 +1,9 @@
 # Notes
 
 ## Open questions about the spec
-None.
+1. **If a stall ends while its `tick` is overdue, does the next request wait for that `tick`?** A
+   request waits for an overdue tick, but after a stall it goes at once if an interval has passed.
+   Here the second rule wins. A replay's ticks are never late, so only a forwarder can see this.
 
 ## Rules that must always hold
 1. A sender never gets two requests for the same stream less than one interval apart.
@@ -26,7 +28,8 @@ None.
   the first ask.
 - A viewer counts once for each stream that it waits on.
 - The rules hold for one throttler. A new one knows nothing of a closed one's gaps or stalls.
-- A request that arrives while its stream's `tick` is overdue is held until that `tick`.
+- A request that arrives while its stream's `tick` is overdue is held until that `tick`, except
+  as in the open question above.
 - A gap starts when a request goes upstream, and the next may go exactly when it ends. It's one
   interval long unless the stream is stalled.
 - A keyframe or a departure never makes a gap less than one interval, so a request just after one

@@ -180,7 +180,8 @@ rules are in src/throttle/account.stet, and its format is in transcript.stet bes
   and number of asks. Every `request` in the trace is counted in one such line. Requests that end
   together come longest wait first.
 - Each of the throttler's notices is printed once, in order, up to the last event. When a replay
-  finishes, every `stalled` line has been followed by one line that ends that stall, with its length.
+  finishes, every `stalled` line has been followed by one line that ends that stall, with its
+  length.
 - The last line's totals count the lines above it. Received is answered plus dropped plus carried,
   and received plus repeated is the number of `request`s in the trace.
 - "rides upstream at" is later than the trace's last event, and is the end of that stream's present
