@@ -1,9 +1,9 @@
 # Notes
 
 ## Open questions about the spec
-1. **If a stall ends while its `tick` is overdue, does the next request wait for that `tick`?** A
-   request waits for an overdue tick, but after a stall it goes at once if an interval has passed.
-   Here the second rule wins. A replay's ticks are never late, so only a forwarder can see this.
+1. **If a stream that isn't stalled reconnects while its `tick` is overdue, is that `tick` soon
+   enough?** Here it is: the timer is already due, and a viewer's request waits for it too. A stalled
+   stream doesn't wait for it. A replay's ticks are never late, so only a forwarder can see this.
 
 ## Rules that must always hold
 1. A sender never gets two requests for the same stream less than one interval apart.
@@ -20,6 +20,8 @@
 9. Each stall is reported once when it begins and once when it ends, and a stream is stalled only
    while someone waits on it.
 10. Given the same events, the stall settings never change how or when a request ends.
+11. After a reconnect, that stream's viewers never sit out the old back-off.
+12. A reconnect ends no wait and no stall, and changes nothing for any other stream.
 
 ## Other rules
 - Riding upstream doesn't end a wait. A request is `carried` only if it's still waiting when the
@@ -28,8 +30,8 @@
   the first ask.
 - A viewer counts once for each stream that it waits on.
 - The rules hold for one throttler. A new one knows nothing of a closed one's gaps or stalls.
-- A request that arrives while its stream's `tick` is overdue is held until that `tick`, except
-  as in the open question above.
+- A request that arrives while its stream's `tick` is overdue is held until that `tick`. But if a
+  stall ends while its `tick` is overdue, and an interval has passed, the next request goes at once.
 - A gap starts when a request goes upstream, and the next may go exactly when it ends. It's one
   interval long unless the stream is stalled.
 - A keyframe or a departure never makes a gap less than one interval, so a request just after one
@@ -58,7 +60,7 @@
 - A stream's upstream requests are counted since it last had nobody waiting. If its interval ends
   with someone waiting and that count at "stall after", it stalls, and is still asked for then.
 - The gap after that request is two intervals. Each later one is twice the last, and none exceeds
-  the maximum. Requests during a stall are held, and don't shorten the gap.
+  the maximum. Requests during a stall are held, and don't shorten the gap. A reconnect does.
 - A stall ends as recovered at a keyframe, as deserted when its last waiting viewer leaves, or as
   unresolved at the close. The stream may stall again later.
 - A recovery or a desertion shrinks the gap to one interval from the last upstream request. If
@@ -67,3 +69,14 @@
   all of that event's answered, dropped or carried lines, in byte order of stream.
 - "rides upstream at" is the end of the stream's present gap.
 - With stalls on, the totals line ends with the number of stalls begun.
+
+### Reconnects
+- If anyone waits on a stream that reconnects, it's asked for as soon as rule 1 allows: at once, or
+  else one interval after its last request. The open question above is the one exception.
+- That's an ordinary upstream request. Reconnects that come before it goes all share it.
+- If the stream is stalled, the gap after that request is two intervals, and later ones double. None
+  exceeds the maximum.
+- A reconnect doesn't reset the count toward a stall, so a sender that keeps reconnecting without a
+  keyframe still stalls.
+- A reconnect that nobody was waiting for sends nothing, and isn't remembered.
+- A reconnect has no line of its own in a replay, and no count in the totals.
