@@ -1,5 +1,6 @@
-// The library's entry point. A forwarder tells a Throttler of each keyframe request, each keyframe
-// and each viewer that leaves, and the Throttler says when to send a request upstream.
+// The library's entry point. A forwarder tells a Throttler of each keyframe request, each keyframe,
+// each viewer that leaves and each sender that reconnects, and the Throttler says when to send a
+// request upstream.
 //
 // It reads no clock and sends nothing itself. Each call takes the current time, which must never be
 // earlier than in the call before. In claims, `s` is any stream and `v` is any viewer.
@@ -68,7 +69,7 @@ pub type Throttler {
 
 pub type Verdict =
   | send_upstream  // Send a request for this stream now.
-  | held           // One was sent recently, so send nothing.
+  | held           // One was sent recently, or nobody waits, so send nothing.
 
 // What a closed throttler leaves to whoever takes over from it.
 pub data Handover {
@@ -269,6 +270,21 @@ fn forget(edit pacer: Pacer, edit stalls: Stalls, stream: StreamId, ending: Stal
 
   if stalls.since.has(stream) { pacer.end_back_off(stream) }
   stalls.forget(stream, ending, pacer.now)
+}
+
+// A stream's sender has a new connection, which never heard the requests so far. If someone waits,
+// it's asked again, either now or by the `tick` that's due one interval after the last request. A
+// stall goes on, but its back-off starts over.
+pub fn Throttler.reconnect(edit self, stream: StreamId, now: MonotonicTime) -> Verdict {
+  require now >= @now()
+
+  @pacer.advance(now)
+
+  // Only a stalled stream has a gap that can be cut short.
+  if not @stalls.since.has(stream) { return :held }
+  @pacer.end_back_off(stream)
+  first_back_off = @stalls.back_off(stream, @pacer.interval)
+  if @pacer.try_send(stream, first_back_off) { :send_upstream } else { :held }
 }
 
 // When `tick` should next be called, or none if there's no need. Any other call may change it.

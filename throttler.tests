@@ -187,6 +187,70 @@ test "the gap doubles all the way to the largest maximum" {
   expect throttler.close_with_stalls(MonotonicTime.distant_future()).notices.size == 2
 }
 
+// Ann has waited on the camera since 0. It was last asked for at 700, and is next due at 1500.
+fn backed_off() -> Throttler {
+  var throttler = Throttler(100ms, stall_after: 1, max_interval: 1000ms)
+  expect throttler.request(camera, ann, at(0)) == :send_upstream
+  expect throttler.tick(at(100)) == [camera]
+  expect throttler.take_notices() == [stalled(camera, 100, 1)]
+  for ms in [300, 700] { expect throttler.tick(at(ms)) == [camera] }
+  expect throttler.next_tick() == at(1500)
+  throttler
+}
+
+test "a stalled stream that reconnects is asked for at once, and its stall goes on" {
+  var throttler = backed_off()
+  expect throttler.reconnect(camera, at(900)) == :send_upstream
+  expect throttler.next_tick() == at(1100) and throttler.take_notices() == []
+  expect throttler.is_stalled(camera) and throttler.waiting() == 1
+  expect throttler.close_with_stalls(at(900)).notices == [ended(camera, 900, :unresolved, 800ms)]
+}
+
+test "reconnects within an interval of the last request share one at its end, to the microsecond" {
+  var throttler = backed_off()
+  for now in [at(700), at(750), at(800) - 1us] {
+    expect throttler.reconnect(camera, now) == :held and throttler.next_tick() == at(800)
+  }
+
+  if each(true, false) {
+    expect throttler.tick(at(800)) == [camera]
+  } else {
+    expect throttler.reconnect(camera, at(800)) == :send_upstream and throttler.tick(at(800)) == []
+  }
+
+  for ms in [1000, 1400, 2200, 3200] {
+    expect throttler.next_tick() == at(ms) and throttler.tick(at(ms)) == [camera]
+  }
+
+  expect throttler.close_with_stalls(at(3200)).due(camera) == at(4200)
+}
+
+test "a stalled stream that reconnects doesn't wait for an overdue tick, and isn't asked twice" {
+  var throttler = backed_off()
+  expect throttler.reconnect(camera, at(2000)) == :send_upstream
+  expect throttler.tick(at(2000)) == []
+  expect throttler.close_with_stalls(at(2000)).due(camera) == at(2200)
+}
+
+test "any other stream that reconnects is asked for by its next tick, even an overdue one" {
+  var throttler = Throttler(100ms)
+  expect throttler.request(camera, ann, at(0)) == :send_upstream
+  for ms in [50, 150] {
+    expect throttler.reconnect(camera, at(ms)) == :held and throttler.next_tick() == at(100)
+  }
+
+  expect throttler.tick(at(150)) == [camera]
+  expect throttler.close(at(150)).carried == [report(camera, ann, :carried, 150ms)]
+}
+
+test "a reconnect sends nothing if nobody waits" {
+  var throttler = backed_off()
+  expect throttler.reconnect(screen, at(900)) == :held and throttler.next_tick() == at(1500)
+  expect throttler.leave(ann, at(900)).size == 1
+  expect throttler.reconnect(camera, at(900)) == :held and throttler.next_tick() is none
+  expect throttler.close_with_stalls(at(900)).handover.last_sent.is_empty()
+}
+
 fn open_with(stall_after: Int?, max_interval: Duration?) {
   throttler = Throttler(100ms, stall_after.map(count => StallAfter(count)), max_interval)
   _ = throttler.close_with_stalls(at(0))
@@ -278,7 +342,7 @@ test "200,000 stalled streams stay quick" {
   expect throttler.close_with_stalls(at(210)).notices.size == count / 2
 }
 
-type Method = request | keyframe | leave | tick | close
+type Method = request | keyframe | leave | reconnect | tick | close
 
 // Calls each method at its time on a new throttler, and stops at a `close`.
 fn call_in_turn(calls: [(Method, MonotonicTime)]) {
@@ -288,6 +352,7 @@ fn call_in_turn(calls: [(Method, MonotonicTime)]) {
       :request => _ = throttler.request(camera, ann, now)
       :keyframe => _ = throttler.keyframe(camera, now)
       :leave => _ = throttler.leave(ann, now)
+      :reconnect => _ = throttler.reconnect(camera, now)
       :tick => _ = throttler.tick(now)
       :close => {
         closing_time = now
@@ -300,7 +365,7 @@ fn call_in_turn(calls: [(Method, MonotonicTime)]) {
 }
 
 test "any call may repeat the time of any other, but an earlier time is the caller's bug" {
-  first = each(Method.request, :keyframe, :leave, :tick)
+  first = each(Method.request, :keyframe, :leave, :reconnect, :tick)
   second = each(Method.all)
   call_in_turn([(first, at(10)), (second, at(10))])
 
@@ -310,7 +375,7 @@ test "any call may repeat the time of any other, but an earlier time is the call
 
 type Few = Int where 0 <= it <= 2
 type Gap = Int where 0 <= it <= 6
-type Call = request(Few, Few) | keyframe(Few) | leave(Few) | tick
+type Call = request(Few, Few) | keyframe(Few) | leave(Few) | reconnect(Few) | tick
 
 // A plain model of the waiting requests, which keeps the time of every ask in one list.
 data Ask { stream: StreamId, viewer: ViewerId, ms: Int }
@@ -358,6 +423,10 @@ test "the rules hold whenever tick is called" (steps: List<(Gap, Call)>) {
         reports = throttler.leave(ViewerId("{v}"), at(ms))
         expect_ended(reports, edit asks, :dropped, ms, ask => ask.viewer == ViewerId("{v}"))
       }
+      :reconnect(s) => {
+        stream = StreamId("{s}")
+        if throttler.reconnect(stream, at(ms)) == :send_upstream { sent.push(stream) }
+      }
       :tick => sent = throttler.tick(at(ms))
     }
 
@@ -400,6 +469,16 @@ fn Watched.ask(edit self, ms: Int, longest: Int) {
   @due = ms + @gap
   @asked_at = ms
   @sends += 1
+}
+
+// Returns whether it's asked for at once. Unless it's stalled, its next tick is soon enough.
+fn Watched.reconnect(edit self, ms: Int, longest: Int) -> Bool {
+  if @viewers.is_empty() { return false }
+  @gap = short_interval
+  @due = @asked_at + short_interval
+  is_asked = @stalled_at is not none and ms >= @asked_at + short_interval
+  if is_asked { @ask(ms, longest) }
+  is_asked
 }
 
 // Returns the notice, if any, that's owed because nobody waits now.
@@ -455,6 +534,12 @@ test "stalls follow the model whenever tick is called, and never change how a re
           model[stream].viewers.swap_remove(viewer)
           notices += model[stream].settle(stream, :deserted, ms)
         }
+      }
+      :reconnect(s) => {
+        stream = StreamId("{s}")
+        _ = without_stalls.reconnect(stream, at(ms))
+        is_asked = model[stream].reconnect(ms, longest)
+        expect (throttler.reconnect(stream, at(ms)) == :send_upstream) == is_asked
       }
       :tick => {
         _ = without_stalls.tick(at(ms))
