@@ -23,7 +23,7 @@ pub spec fn after_event(
   }
 }
 
-// A request ends no waits, so it has no reports for this to describe.
+// A request or a reconnect ends no waits, so it has no reports for this to describe.
 pub spec fn ending_by(event: Event) -> Ending {
   if event is :keyframe(_) { :answered } else { :dropped }
 }

@@ -256,3 +256,104 @@ test "without a maximum, a stall is reported and nothing backs off" with scenari
     total: 1 received, 1 answered, 0 dropped, 0 carried, 0 repeated, 4 upstream, 1 stalled
     """)
 }
+
+test "after a reconnect, a viewer doesn't wait for the gap's end" with scenarios {
+  events = "0 request cam ann; 1000 reconnect cam; 1080 keyframe cam"
+  expect_report("--stall-after 2 --max-interval 1000", events, """
+    0 upstream cam
+    100 upstream cam
+    200 stalled cam, 1 waiting
+    200 upstream cam
+    400 upstream cam
+    800 upstream cam
+    1000 upstream cam
+    1080 answered cam ann, waited 1080 ms
+    1080 recovered cam, stalled 880 ms
+    total: 1 received, 1 answered, 0 dropped, 0 carried, 0 repeated, 6 upstream, 1 stalled
+    """)
+}
+
+test "a reconnect starts the back-off over within the same stall" with scenarios {
+  events = "0 request cam ann; 1000 reconnect cam; 1700 request cam bob"
+  expect_report("--stall-after 2 --max-interval 1000", events, """
+    0 upstream cam
+    100 upstream cam
+    200 stalled cam, 1 waiting
+    200 upstream cam
+    400 upstream cam
+    800 upstream cam
+    1000 upstream cam
+    1200 upstream cam
+    1600 upstream cam
+    1700 carried cam ann, waited 1700 ms, rides upstream at 2400
+    1700 carried cam bob, waited 0 ms, rides upstream at 2400
+    1700 unresolved cam, stalled 1500 ms
+    total: 2 received, 0 answered, 0 dropped, 2 carried, 0 repeated, 8 upstream, 1 stalled
+    """)
+}
+
+test "one of two stalled streams reconnects twice, the second time on the last line"
+    with scenarios {
+  events = "0 request a ann; 0 request b ann; 10 request b bob; 450 reconnect b; 600 reconnect b"
+  expect_report("--stall-after 1 --max-interval 1000", events, """
+    0 upstream a
+    0 upstream b
+    100 stalled a, 1 waiting
+    100 upstream a
+    100 stalled b, 2 waiting
+    100 upstream b
+    300 upstream a
+    300 upstream b
+    450 upstream b
+    600 upstream b
+    600 carried a ann, waited 600 ms, rides upstream at 700
+    600 carried b ann, waited 600 ms, rides upstream at 800
+    600 carried b bob, waited 590 ms, rides upstream at 800
+    600 unresolved a, stalled 500 ms
+    600 unresolved b, stalled 500 ms
+    total: 3 received, 0 answered, 0 dropped, 3 carried, 0 repeated, 8 upstream, 2 stalled
+    """)
+}
+
+test "a reconnect that nobody waits for sends nothing" with scenarios {
+  events = "0 request cam ann; 50 keyframe cam; 300 reconnect cam; 310 reconnect screen; "
+    + "320 request cam bob"
+  expect_report("", events, """
+    0 upstream cam
+    50 answered cam ann, waited 50 ms
+    320 upstream cam
+    320 carried cam bob, waited 0 ms, rides upstream at 420
+    total: 2 received, 1 answered, 0 dropped, 1 carried, 0 repeated, 2 upstream
+    """)
+}
+
+test "a sender that keeps reconnecting is asked once an interval, and still stalls" with scenarios {
+  var events = "0 request cam ann"
+  for ms in 0..=400 by 50 { events += "; {ms} reconnect cam" }
+  expect_report("--stall-after 2 --max-interval 1000", events, """
+    0 upstream cam
+    100 upstream cam
+    200 stalled cam, 1 waiting
+    200 upstream cam
+    300 upstream cam
+    400 upstream cam
+    400 carried cam ann, waited 400 ms, rides upstream at 500
+    400 unresolved cam, stalled 200 ms
+    total: 1 received, 0 answered, 0 dropped, 1 carried, 0 repeated, 5 upstream, 1 stalled
+    """)
+}
+
+test "a reconnect with the wrong words or an earlier time is a bad line" with scenarios {
+  forms = "`request STREAM VIEWER`, `keyframe STREAM`, `leave VIEWER` or `reconnect STREAM`"
+  with_tool(() => {
+    for (input, problem) in [
+      ("5 reconnect", "line 1: expected {forms} after the time"),
+      ("5 reconnect cam ann", "line 1: expected {forms} after the time"),
+      ("9 keyframe cam\n5 reconnect cam", "line 2: the time is earlier than the one before it"),
+      ("9 reconnect cam\n5 keyframe cam", "line 2: the time is earlier than the one before it"),
+    ] {
+      expect run_command("-i 100", input: input)
+        == CommandResult { exit_code: 1, stderr: "throttle: {problem}\n" }
+    }
+  })
+}

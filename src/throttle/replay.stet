@@ -142,6 +142,10 @@ fn Replay.apply(edit self, entry: Entry, now: MonotonicTime) {
     }
     :keyframe(stream) => print_reports(edit @transcript, @throttler.keyframe(stream, now), now)
     :leave(viewer) => print_reports(edit @transcript, @throttler.leave(viewer, now), now)
+    :reconnect(stream) => match @throttler.reconnect(stream, now) {
+      :send_upstream => @transcript.print(:upstream(Sent { stream, at: now }))
+      :held => {}
+    }
   }
 
   spec reported = @transcript.lines

@@ -100,7 +100,7 @@ expect replayed(100, ["5 leave ann", "4 leave ann"]) fails :out_of_order
 
 type Stream = a | b | c
 type Viewer = ann | bob | cy
-type Action = request(Stream, Viewer) | keyframe(Stream) | leave(Viewer)
+type Action = request(Stream, Viewer) | keyframe(Stream) | leave(Viewer) | reconnect(Stream)
 type Gap = Int where 0 <= it <= 6
 type ShortInterval = Int where 1 <= it <= 9
 type SmallCount = Int where 1 <= it <= 3
@@ -201,6 +201,11 @@ fn Model.step(edit self, gap: Gap, action: Action) {
     }
     :keyframe(stream) => @end("answered", "recovered", waiter => waiter.stream == stream)
     :leave(viewer) => @end("dropped", "deserted", waiter => waiter.viewer == viewer)
+    :reconnect(stream) => {
+      if @stalls.find_where(stall => stall.stream == stream) is some(found) {
+        @stalls[found].gap = @interval
+      }
+    }
   }
 
   @send_what_is_allowed()
@@ -230,6 +235,7 @@ fn expect_same_as_model(
       :request(stream, viewer) => "{model.now} request {stream.name} {viewer.name}"
       :keyframe(stream) => "{model.now} keyframe {stream.name}"
       :leave(viewer) => "{model.now} leave {viewer.name}"
+      :reconnect(stream) => "{model.now} reconnect {stream.name}"
     })
   }
 

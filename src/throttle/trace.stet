@@ -5,7 +5,13 @@ import /ids { StreamId, ViewerId }
 pub const max_ms = 100_000_000_000_000
 
 pub type Milliseconds = Int where 0 <= it <= max_ms
-pub type Event = request(StreamId, ViewerId) | keyframe(StreamId) | leave(ViewerId)
+
+pub type Event =
+  | request(StreamId, ViewerId)
+  | keyframe(StreamId)
+  | leave(ViewerId)
+  | reconnect(StreamId)
+
 pub data Entry { at: Milliseconds, event: Event }
 
 pub table Problem | message: LogLine {
@@ -13,7 +19,7 @@ pub table Problem | message: LogLine {
   not_utf8        | "the line isn't UTF-8"
   unprintable     | "a name has a control character in it"
   bad_time        | "expected a time in whole milliseconds, from 0 to 10^14"
-  bad_event       | "expected `request STREAM VIEWER`, `keyframe STREAM` or `leave VIEWER` after the time"
+  bad_event       | "expected `request STREAM VIEWER`, `keyframe STREAM`, `leave VIEWER` or `reconnect STREAM` after the time"
   out_of_order    | "the time is earlier than the one before it"
 }
 
@@ -32,6 +38,7 @@ pub fn parse_line(line: [u8]) -> Entry? {
     ["request", stream, viewer] => :request(StreamId(name(stream)), ViewerId(name(viewer)))
     ["keyframe", stream] => :keyframe(StreamId(name(stream)))
     ["leave", viewer] => :leave(ViewerId(name(viewer)))
+    ["reconnect", stream] => :reconnect(StreamId(name(stream)))
     else => fail Problem.bad_event
   }
 

@@ -4,6 +4,7 @@ test parse_line {
   "0 request camera ann"      => Entry { at: 0, event: :request(camera, ann) }
   " 12\tkeyframe   camera "   => Entry { at: 12, event: :keyframe(camera) }
   "100000000000000 leave ann" => Entry { at: max_ms, event: :leave(ann) }
+  "5 reconnect camera"        => Entry { at: 5, event: :reconnect(camera) }
   "7 leave Zoë#2"             => Entry { at: 7, event: :leave(ViewerId("Zoë#2")) }
   "7 leave ann\r"             => Entry { at: 7, event: :leave(ann) }
   ""                          => none
@@ -19,6 +20,7 @@ test "an entry reads back as it was written" (at: Milliseconds, number: u16) {
     == Entry { at, event: :request(stream, viewer) }
   expect parse_line("{at}{gap}keyframe{gap}{stream}") == Entry { at, event: :keyframe(stream) }
   expect parse_line("{at}{gap}leave{gap}{viewer}") == Entry { at, event: :leave(viewer) }
+  expect parse_line("{at}{gap}reconnect{gap}{stream}") == Entry { at, event: :reconnect(stream) }
 }
 
 test "a time is whole milliseconds within the clock's range" {
@@ -35,6 +37,8 @@ test "an event has exactly its own words" {
     "keyframe a b",
     "leave",
     "leave a b",
+    "reconnect",
+    "reconnect a b",
     "join ann",
   )
   expect parse_line("5 {event}") fails :bad_event
@@ -43,6 +47,7 @@ test "an event has exactly its own words" {
 test "a name has to be printable text" {
   expect parse_line(concat(["5 leave ", [0xff]])) fails :not_utf8
   expect parse_line(concat(["5 leave ", [0x1b], "[2J"])) fails :unprintable
+  expect parse_line(concat(["5 reconnect ", [0x1b], "[2J"])) fails :unprintable
 }
 
 test "a damaged line is read or refused, without a panic" (position: u8, byte: u8) {
