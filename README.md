@@ -2,8 +2,8 @@
 
 A library for a media forwarder. It merges many viewers' keyframe requests, sends at most one
 upstream per stream per interval, and reports how each request ended. It can also report a stream
-that has stalled, and ask for it less often. The `throttle` command replays a recorded trace through
-it, and shows how long each viewer waited.
+that has stalled, and ask for it less often until its sender reconnects. The `throttle` command
+replays a recorded trace through it, and shows how long each viewer waited.
 
 ## The library
 It reads no clock and sends nothing. You pass in the time, such as `Clock.monotonic()`, and it tells
@@ -89,6 +89,24 @@ fn show(notice: Notice) {
 Notices are kept until you take them. `close_with_stalls` works with stalls off too, so a forwarder
 that makes them a setting can always call it.
 
+### Reconnects
+Call `reconnect` when a stream's sender has a new connection, with stalls on or off. If anyone waits
+on the stream, it's asked for again as soon as possible.
+
+```stet
+fn on_reconnect(edit throttler: Throttler, stream: StreamId, now: MonotonicTime) {
+  if throttler.reconnect(stream, now) == :send_upstream { Console.print("ask {stream} anew") }
+
+  // The tick may be due sooner than it was, so set the timer again.
+  if throttler.next_tick() is some(due) { Console.print("tick in {due - now}") }
+}
+```
+
+A stalled stream is asked for at once if an interval has passed since its last request. Otherwise
+the verdict is `:held`, and if someone waits, the `tick` that's due at the end of that interval asks.
+A stalled stream's back-off then starts over, from two intervals. A reconnect isn't a picture, so
+viewers go on waiting, a stall goes on, and the count toward a stall isn't reset.
+
 ## The command
 Build it with `stet build src/throttle/main.stet -o tmp/throttle`. It reads the file that you name,
 or else standard input.
@@ -114,11 +132,12 @@ END
 total: 3 received, 1 answered, 1 dropped, 1 carried, 1 repeated, 2 upstream
 ```
 
-Each line is `TIME request STREAM VIEWER`, `TIME keyframe STREAM` or `TIME leave VIEWER`. Blank lines
-and lines that begin with `#` are skipped. The times and the interval are whole milliseconds, up to
-10^14, and the times can't go backward. A request that's still waiting at the last event is
-`carried`. The exit code is 1 for a bad line, and 2 for a bad option or an unreadable file. It's
-101 if the report couldn't be written, as on a full disk, and 141 if its reader went away.
+Each line is `TIME request STREAM VIEWER`, `TIME keyframe STREAM`, `TIME leave VIEWER` or
+`TIME reconnect STREAM`. Blank lines and lines that begin with `#` are skipped. The times and the
+interval are whole milliseconds, up to 10^14, and the times can't go backward. A request that's
+still waiting at the last event is `carried`. The exit code is 1 for a bad line, and 2 for a bad
+option or an unreadable file. It's 101 if the report couldn't be written, as on a full disk, and 141
+if its reader went away.
 
 `--stall-after N` turns stalls on, and `--max-interval MS` lets a stalled stream's gap grow. They
 have the same limits as in the library.
@@ -140,6 +159,9 @@ total: 1 received, 1 answered, 0 dropped, 0 carried, 0 repeated, 5 upstream, 1 s
 ```
 
 A stall is `deserted` if its last waiting viewer leaves, and `unresolved` if the trace ends.
+
+A `reconnect` prints no line of its own, and works as it does in the library. With
+`950 reconnect camera` in the trace above, `950 upstream camera` would follow the one at 800.
 
 ## What's proved
 These hold for one throttler, through any sequence of calls that return:

@@ -49,6 +49,17 @@ timeout 60 "$PROGRAM" --interval 100 --stall-after 1 --max-interval 10000 desert
 expect_totals "200000 received, 0 answered, 200000 dropped, 0 carried, 0 repeated, 1000000 upstream, 200000 stalled"
 [ "$(grep -c ' deserted ' out)" = 200000 ] || { echo "expected 200000 deserted lines"; exit 1; }
 
+# 200,000 streams stall, and are each asked for at 0, 100, 300 and 700. They all reconnect at 900,
+# and are asked for at once. They all reconnect five more times within that interval, and are asked
+# for once at its end, and then at 1,200.
+awk 'BEGIN {
+  for (s = 0; s < 200000; s++) print 0, "request s" s, "v" s
+  for (ms = 900; ms <= 950; ms += 10) for (s = 199999; s >= 0; s--) print ms, "reconnect s" s
+  print 1599, "reconnect unseen"
+}' > reconnected.trace
+timeout 60 "$PROGRAM" --interval 100 --stall-after 1 --max-interval 10000 reconnected.trace > out
+expect_totals "200000 received, 0 answered, 0 dropped, 200000 carried, 0 repeated, 1400000 upstream, 200000 stalled"
+
 # The largest count stalls a stream, which is then asked for only 45 more times by the last time there is.
 printf '0 request camera ann\n100000000000000 keyframe camera\n' > long.trace
 timeout 60 "$PROGRAM" --interval 1 --stall-after 1000000 --max-interval 100000000000000 long.trace > out

@@ -55,6 +55,13 @@ fn main() {
   rest.use_the_rest(100ms, Clock.monotonic())
   stall_example(Clock.monotonic())
   rest.use_stalls(1, Clock.monotonic())
+
+  (camera, start) = (StreamId("camera"), Clock.monotonic())
+  var throttler = Throttler(100ms, stall_after: 1, max_interval: 1s)
+  _ = throttler.request(camera, ViewerId("ann"), start)
+  _ = throttler.tick(start + 100ms)
+  for later in [250ms, 260ms] { on_reconnect(edit throttler, camera, start + later) }
+  _ = throttler.close_with_stalls(start + 260ms)
 }
 END
 
@@ -76,6 +83,9 @@ camera needs another source
 camera was unresolved after 800ms
 ann's request is due at 1.3s
 unresolved: true
+ask camera anew
+tick in 200ms
+tick in 90ms
 END
 
 stet run src/main.stet > out

@@ -48,6 +48,11 @@ printf '0 request camera ann\n1000 keyframe camera\n' |
   "$PROGRAM" --interval 100 --stall-after 2 --max-interval 500 > out
 diff expected out
 
+printf '0 request camera ann\n950 reconnect camera\n1000 keyframe camera\n' |
+  "$PROGRAM" --interval 100 --stall-after 2 --max-interval 500 > out
+awk '{ sub(/5 upstream/, "6 upstream"); print } /^800 / { print "950 upstream camera" }' expected |
+  diff - out
+
 # A report that can't be written isn't a success.
 if [ -w /dev/full ]; then
   code=0
