@@ -2,8 +2,8 @@
 
 ## Open questions about the spec
 1. **If a stream that isn't stalled reconnects while its `tick` is overdue, is that `tick` soon
-   enough?** Here it is: the timer is already due, and a viewer's request waits for it too. A stalled
-   stream doesn't wait for it. A replay's ticks are never late, so only a forwarder can see this.
+   enough?** Here it is: the timer is already due, and a viewer's request waits for it too. A
+   stalled stream doesn't. A replay's ticks are never late, so only a forwarder can see this.
 
 ## Rules that must always hold
 1. A sender never gets two requests for the same stream less than one interval apart.

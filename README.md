@@ -103,9 +103,9 @@ fn on_reconnect(edit throttler: Throttler, stream: StreamId, now: MonotonicTime)
 ```
 
 A stalled stream is asked for at once if an interval has passed since its last request. Otherwise
-the verdict is `:held`, and if someone waits, the `tick` that's due at the end of that interval asks.
-A stalled stream's back-off then starts over, from two intervals. A reconnect isn't a picture, so
-viewers go on waiting, a stall goes on, and the count toward a stall isn't reset.
+the verdict is `:held`, and if someone waits, the `tick` that's due at the end of that interval
+asks. A stalled stream's back-off then starts over, from two intervals. A reconnect isn't a picture,
+so viewers go on waiting, a stall goes on, and the count toward a stall isn't reset.
 
 ## The command
 Build it with `stet build src/throttle/main.stet -o tmp/throttle`. It reads the file that you name,
@@ -178,16 +178,22 @@ These hold for one throttler, through any sequence of calls that return:
   since nobody waited on it. It's stalled only while someone waits on it, and until nobody does.
 - Each stall has one notice when it begins, with the number waiting, and one when it ends, with how
   it ended and how long it lasted. Each notice is returned once, and closing ends every stall.
-- A stalled stream's gap is twice its last, up to the maximum, and any other's is one interval.
-  A request never changes an open gap. When a stall ends its gap shrinks to one interval, and if
-  that's over, the next request goes at once. `Closing.due` is the end of a stream's gap.
+- A stalled stream's gap is twice its last, up to the maximum, until it reconnects. Any other's is
+  one interval. A request never changes an open gap. When a stall ends its gap shrinks to one
+  interval, and if that's over, the next request goes at once. `Closing.due` is the end of a
+  stream's gap.
+- After a reconnect, a stream that someone waits on is asked for at once, or else is due one
+  interval after its last request. It's at once exactly when it's stalled and that time has come.
+  If it's stalled, the gap after that request is two intervals, up to the maximum.
+- A reconnect sends nothing if nobody waits. It changes no wait, no stall and no count toward one,
+  and nothing for any other stream.
 - `next_tick` is exactly when the next gap ends. After a `tick` it's later than that `tick`, or
   none, so a timer that follows it never spins.
 - Every call records its time, which the next call's is checked against. No wait is negative.
 - The number of waiting viewers equals the requests received, minus those answered and dropped.
   Closing reports that many. NOTES.md says how a repeated ask is counted.
-- `request`, `keyframe`, `leave`, `tick`, `take_notices` and both ways of closing never panic,
-  except by the run-time checks below. So no request is turned away.
+- `request`, `keyframe`, `leave`, `reconnect`, `tick`, `take_notices` and both ways of closing never
+  panic, except by the run-time checks below. So no request is turned away.
 
 Calling `tick` on time, taking the notices, and sending what you're told to when you're told to, is
 up to you.
@@ -198,6 +204,7 @@ rules are in src/throttle/account.stet, and its format is in transcript.stet bes
   for the same stream are at least the interval apart.
 - It ticks exactly when each gap ends, ahead of an event at that time. Each tick moves the time
   forward.
+- Each `reconnect` is passed to the throttler, with its stream and its time.
 - When a replay finishes, each request has had exactly one line, with its true ending, time, wait
   and number of asks. Every `request` in the trace is counted in one such line. Requests that end
   together come longest wait first.
@@ -229,5 +236,5 @@ So is a count that passes 2^56.
 - That `--stall-after` reaches the throttler, that the totals say `0 stalled` only with stalls on,
   and that a bad line leaves no `unresolved` lines.
 - The error messages, which error gets which exit code, and noticing that output was lost.
-- That long traces are replayed quickly, and that reading `next_tick` or a count stays quick with
-  many streams and viewers, and with 200,000 stalled streams.
+- That long traces are replayed quickly, even if 200,000 streams reconnect. That reading `next_tick`
+  or a count stays quick with many streams and viewers, and with 200,000 stalled streams.

@@ -36,6 +36,10 @@ pub spec fn Stage.is_due(self, now: MonotonicTime) -> Bool {
   @asked_at is some(began) and now - began >= @gap
 }
 
+pub spec fn Stage.is_due_within(self, limit: Duration, now: MonotonicTime) -> Bool {
+  @asked_at is some(began) and @gap - (now - began) <= limit
+}
+
 // One more upstream request would begin a stall.
 pub spec fn Stage.is_about_to_stall(self, stall_after: StallAfter?) -> Bool {
   @stalled_at is none and stall_after is some(limit) and @sends >= limit
@@ -56,6 +60,19 @@ pub spec fn Stage.after_send(
     sends: if stall_after is some(limit) and @sends < limit { @sends + 1 } else { @sends },
     stalled_at,
   }
+}
+
+// What it becomes when its sender reconnects at `now`. Only a stalled stream has a back-off to
+// lose.
+pub spec fn Stage.after_reconnect(
+  self,
+  now: MonotonicTime,
+  interval: Duration,
+  max_interval: Duration,
+) -> Stage {
+  if @stalled_at is none { return self }
+  if @asked_at is some(began) and now - began < interval { return Stage { ..self, gap: interval } }
+  Stage { ..self, asked_at: now, gap: min(interval + interval, max_interval) }
 }
 
 // What it becomes when nobody waits on it any more.

@@ -277,6 +277,35 @@ fn forget(edit pacer: Pacer, edit stalls: Stalls, stream: StreamId, ending: Stal
 // stall goes on, but its back-off starts over.
 pub fn Throttler.reconnect(edit self, stream: StreamId, now: MonotonicTime) -> Verdict {
   require now >= @now()
+  claim never panics
+  claim @now() == now
+  claim (result == :send_upstream)
+    == (old @is_stalled(stream) and now - old @pacer.open[stream] >= @pacer.interval)
+  claim @pacer.history == match result {
+    :send_upstream => old @pacer.history + [Sent { stream, at: now }]
+    :held => old @pacer.history
+  }
+
+  claim every s: StreamId {
+    before = (old self).stage(s)
+    @stage(s)
+      == if s == stream {
+        before.after_reconnect(now, @pacer.interval, @stalls.max_interval)
+      } else {
+        before
+      }
+  }
+
+  // No viewer is left waiting for more than an interval before the new connection is asked, and
+  // no sender is bothered for nobody.
+  claim if @waiting_on(stream) > 0 {
+    result == :send_upstream or @stage(stream).is_due_within(@pacer.interval, now)
+  } else {
+    result == :held
+  }
+
+  // It ends no wait, and begins or ends no stall.
+  claim identical(@waitlist, old @waitlist) and identical(@stalls, old @stalls)
 
   @pacer.advance(now)
 

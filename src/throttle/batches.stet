@@ -4,9 +4,29 @@ import /ids { StreamId }
 import /pacer { Sent }
 import /pending { Report }
 import /stalls { Notice }
-import /throttler { Closing, Throttler }
+import /throttler { Closing, Throttler, Verdict }
 import ./transcript {
   Ended, Line, Transcript, added, has_printed, notices_in, reports_in, sends_in,
+}
+
+pub fn print_verdict(
+  edit output: Transcript,
+  verdict: Verdict,
+  stream: StreamId,
+  at: MonotonicTime,
+) {
+  claim has_printed(old output.lines, output.lines)
+  claim sends_in(output.lines) == match verdict {
+    :send_upstream => sends_in(old output.lines) + [Sent { stream, at }]
+    :held => sends_in(old output.lines)
+  }
+
+  claim notices_in(output.lines) == notices_in(old output.lines)
+  claim reports_in(output.lines) == reports_in(old output.lines)
+  claim reports_in(added(old output.lines, output.lines)) == []
+  claim every line in added(old output.lines, output.lines) { line is :upstream(_) }
+
+  if verdict == :send_upstream { output.print(:upstream(Sent { stream, at })) }
 }
 
 // Prints a tick's upstream requests, with each notice just before its own stream's.

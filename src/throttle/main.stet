@@ -35,8 +35,7 @@ claim before Throttler.tick(throttler, at) { throttler.next_tick() == at }
 
 // The entries that have been read, in order.
 spec fn entries_read() -> [trace.Entry] {
-  calls = trace.parse_line.calls
-  calls.flat_map(call => if call.result is some(some(entry)) { [entry] } else { [] })
+  trace.parse_line.calls.filter_map(call => call.result else none)
 }
 
 spec fn is_at_last_event(replay: Replay) -> Bool {

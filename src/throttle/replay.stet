@@ -6,10 +6,10 @@ import ./account {
   same_new_reports, tells_of,
 }
 import ./batches {
-  print_carried, print_notices, print_reports, print_sends, stall_notices_are_in_order,
+  print_carried, print_notices, print_reports, print_sends, print_verdict,
+  stall_notices_are_in_order,
 }
 import /ids { StreamId, ViewerId }
-import /pacer { Sent }
 import /throttler { StallAfter, Throttler }
 import ./trace { Entry, Problem }
 import ./transcript {
@@ -106,6 +106,11 @@ pub fn Replay.play(edit self, entry: Entry) {
     @throttler.now(),
   )
 
+  // A reconnect changes no wait, so the claims above would let it be passed over.
+  claim if succeeds and entry.event is :reconnect(stream) {
+    Throttler.reconnect(_, stream, origin + entry.at * 1ms) called
+  }
+
   now = origin + entry.at * 1ms
   if now < @throttler.now() { fail Problem.out_of_order }
 
@@ -136,16 +141,12 @@ fn Replay.apply(edit self, entry: Entry, now: MonotonicTime) {
   )
 
   match entry.event {
-    :request(stream, viewer) => match @throttler.request(stream, viewer, now) {
-      :send_upstream => @transcript.print(:upstream(Sent { stream, at: now }))
-      :held => {}
-    }
+    :request(stream, viewer) =>
+      print_verdict(edit @transcript, @throttler.request(stream, viewer, now), stream, now)
     :keyframe(stream) => print_reports(edit @transcript, @throttler.keyframe(stream, now), now)
     :leave(viewer) => print_reports(edit @transcript, @throttler.leave(viewer, now), now)
-    :reconnect(stream) => match @throttler.reconnect(stream, now) {
-      :send_upstream => @transcript.print(:upstream(Sent { stream, at: now }))
-      :held => {}
-    }
+    :reconnect(stream) =>
+      print_verdict(edit @transcript, @throttler.reconnect(stream, now), stream, now)
   }
 
   spec reported = @transcript.lines
