@@ -164,6 +164,8 @@ A `reconnect` prints no line of its own, and works as it does in the library. Wi
 `950 reconnect camera` in the trace above, `950 upstream camera` would follow the one at 800.
 
 ## What's proved
+Each upstream request opens a *gap* for its stream, during which that stream isn't asked for again.
+
 These hold for one throttler, through any sequence of calls that return:
 - It never says to send two requests for the same stream less than one interval apart.
 - A request waits until it's reported, and is reported only once, with the time since its first ask
@@ -174,22 +176,24 @@ These hold for one throttler, through any sequence of calls that return:
 - After a `tick`, every stream that has a waiting viewer was asked for less than an interval ago, or
   less than the maximum if it's stalled. `tick` asks for exactly the streams whose gaps have ended
   and that someone waits on.
-- A stream stalls exactly when a `tick` asks for it after `stall_after` upstream requests, counted
-  since nobody waited on it. It's stalled only while someone waits on it, and until nobody does.
+- A stream stalls exactly when a `tick` asks for it after `stall_after` upstream requests have gone
+  unanswered. Once nobody waits on it, that count starts over, and only then does its stall end.
 - Each stall has one notice when it begins, with the number waiting, and one when it ends, with how
   it ended and how long it lasted. Each notice is returned once, and closing ends every stall.
-- A stalled stream's gap is twice its last, up to the maximum, until it reconnects. Any other's is
-  one interval. A request never changes an open gap. When a stall ends its gap shrinks to one
-  interval, and if that's over, the next request goes at once. `Closing.due` is the end of a
-  stream's gap.
-- After a reconnect, a stream that someone waits on is asked for at once, or else is due one
-  interval after its last request. It's at once exactly when it's stalled and that time has come.
-  If it's stalled, the gap after that request is two intervals, up to the maximum.
+- A gap is one interval long, unless its stream is stalled. Then each is twice the last, up to the
+  maximum. A viewer's request never changes an open gap. `Closing.due` is the end of a stream's gap.
+- When a stall ends, its gap shrinks to one interval. If that's already over, the next request goes
+  at once.
+- When a stalled stream reconnects, it's asked for at once if an interval has passed since its last
+  upstream request. If it's too soon, or the stream isn't stalled, any waiting viewers are left to
+  the `tick` that's due at the end of that interval.
+- A reconnect starts a stalled stream's back-off over. The gap after the request that it brings is
+  two intervals, and later ones double again, all up to the maximum.
 - A reconnect sends nothing if nobody waits. It changes no wait, no stall and no count toward one,
   and nothing for any other stream.
 - `next_tick` is exactly when the next gap ends. After a `tick` it's later than that `tick`, or
   none, so a timer that follows it never spins.
-- Every call records its time, which the next call's is checked against. No wait is negative.
+- Each time that you pass is recorded, and the next is checked against it. No wait is negative.
 - The number of waiting viewers equals the requests received, minus those answered and dropped.
   Closing reports that many. NOTES.md says how a repeated ask is counted.
 - `request`, `keyframe`, `leave`, `reconnect`, `tick`, `take_notices` and both ways of closing never
@@ -208,7 +212,7 @@ rules are in src/throttle/account.stet, and its format is in transcript.stet bes
 - When a replay finishes, each request has had exactly one line, with its true ending, time, wait
   and number of asks. Every `request` in the trace is counted in one such line. Requests that end
   together come longest wait first.
-- Each of the throttler's notices is printed once, in order, up to the last event. When a replay
+- Each notice that the throttler gives during the trace is printed once, in order. When a replay
   finishes, every `stalled` line has been followed by one line that ends that stall, with its
   length.
 - The last line's totals count the lines above it. Received is answered plus dropped plus carried,
@@ -218,8 +222,8 @@ rules are in src/throttle/account.stet, and its format is in transcript.stet bes
 - A line that's refused, as malformed or out of order, stops the replay with no carried lines or
   totals. Once the options are read, and unless output is lost, the exit code is 0 exactly when the
   replay finished.
-- It opens the trace that you named, and parses every line that it's given by the standard library's
-  reader, up to the end or to the first that's refused.
+- It opens the trace that you named, and parses every line that it reads, up to the end or to the
+  first that's refused.
 - No trace makes it give the throttler a time that runs backward.
 
 **Checked at run time:** in the library, the interval is positive, and no call's time is earlier
@@ -233,8 +237,11 @@ So is a count that passes 2^56.
 - The order of requests that end together with equal waits, and of streams that are sent again
   together. The order of stalls that end together, and where a notice's line falls among the other
   lines. The whole output is compared with a plain model's on generated traces.
-- That `--stall-after` reaches the throttler, that the totals say `0 stalled` only with stalls on,
-  and that a bad line leaves no `unresolved` lines.
+- That the throttler gets exactly the `--interval`, `--stall-after` and `--max-interval` that you
+  gave. The proofs use the two intervals only as limits on a gap, so it's only tested that the
+  command backs off when you ask it to.
+- That the totals say `0 stalled` only with stalls on, and that a bad line leaves no `unresolved`
+  lines.
 - The error messages, which error gets which exit code, and noticing that output was lost.
 - That long traces are replayed quickly, even if 200,000 streams reconnect. That reading `next_tick`
   or a count stays quick with many streams and viewers, and with 200,000 stalled streams.
