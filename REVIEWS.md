@@ -46,3 +46,46 @@ One gap wasn't named. It's only tested that `--interval` and `--max-interval` re
 given, since the command's claims use them only as bounds on a gap. In a scratch copy, the claims of
 `replay_trace` were still proved when it ignored `--max-interval`, and when it passed that as the
 interval.
+
+## 2027-01-07, at b8404ca (second review)
+**No bug found.** This review looked where the one above didn't.
+
+### What was tried
+- Related runs of the command, on 4,000 random traces of up to 40 streams. Without reconnects, the
+  output was the same as at 0a57e32, before they were added. A stream's lines were the same with the
+  other streams taken out. Stall settings and reconnects changed no request's ending. Doubled
+  keyframes and departures, and events for unknown names, changed nothing. Scaling the times up to
+  10^14 only scaled the output. On 1,000 of them, each "rides upstream at" came true when the trace
+  was made longer.
+- Input and output that go wrong: signals, a reset connection, non-blocking pipes, a terminal,
+  writes cut short, and a reader or a writer that paused for up to two minutes. Each gave the whole
+  report or a failing exit code. A trace that was renamed, replaced or deleted while in use was
+  replayed in full, and one that was emptied gave exit code 2. See also case 9.
+- Other spellings of the options, numbers past 2^64, odd file names, NUL bytes and joined traces.
+- Loads that shrink or churn, such as 300,000 stalls followed by as many short ones, and 1,000
+  viewers on each of 1,000 streams. Also very long names. None took over 2 s.
+- The library, from another project, on the real clock with late ticks. In 8 million random calls,
+  no two requests were too close, none was sent for nobody, and the reports and notices added up.
+  Dropping, overwriting or twice closing a throttler doesn't compile. The forwarder in 0a57e32's
+  test/library.sh works unchanged, and `stet release` passes.
+
+### For the owner to decide
+These also follow the rules as written. The numbers go on from the list above.
+
+8. **A forwarder that copies `throttler.tick(due)` from README.md can ask too often, or panic.** The
+   examples make up their times, but on a real clock `tick` needs the present time, and not the time
+   that it was due. With an interval of 100 ms and a timer that was 90 ms late once, requests went
+   out at 0, 190 and 200 ms. With `tick(Clock.monotonic())` they went at 0, 190 and 290. And when a
+   viewer's request at 101 ms was handled first, `tick(due)` panicked, as in case 6.
+9. **A trace file that changes during a replay can give a wrong report, with exit code 0.** Lines
+   that are added after it's opened aren't read. With `--interval 100` and the trace `0 request cam
+   ann; 10000000 keyframe screen`, `10000050 keyframe cam` was appended while the replay ran, and
+   Ann was still `carried`. A file that was overwritten in place, and was no shorter, was replayed
+   as the start of the old trace and the rest of the new one.
+10. **A sender that has just reconnected can be reported as stalled before it's asked.** With
+    `--interval 100 --stall-after 2`, the trace `0 request cam ann; 150 reconnect cam; 210 keyframe
+    cam` gives `200 stalled cam`, though the new connection answers its first request in 10 ms. The
+    ticket asks for this, but a forwarder that changes source at a stall would drop a healthy one.
+11. **An invisible character makes a different name.** If `5 keyframe a` ends in a no-break space or
+    a zero-width space, as pasted text can, it answers nobody on `a`. Those viewers are `carried`,
+    and nothing is said.
