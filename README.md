@@ -11,28 +11,47 @@ you what to send. Its calls are in throttler.stet. To use it, run
 `stet add THIS_FOLDER media/throttler` in your own project, with any scope in place of `media`.
 
 ```stet
-import media/throttler { Notice, StreamId, Throttler, ViewerId }
+import media/throttler { Notice, Report, StreamId, Throttler, ViewerId }
 
-fn example(start: MonotonicTime) {
-  camera = StreamId("camera")
-  var throttler = Throttler(100ms)
+// A forwarder makes one throttler, and calls a handler below for each thing that happens.
+fn start() -> Throttler { Throttler(100ms) }
 
-  // Ann's request goes upstream at once, and Bob's is held.
-  for viewer in [ViewerId("ann"), ViewerId("bob")] {
-    if throttler.request(camera, viewer, start) == :send_upstream { Console.print("ask {camera}") }
-  }
+// A stream's first request goes upstream at once, and the others in that interval are held.
+fn on_request(edit throttler: Throttler, stream: StreamId, viewer: ViewerId) {
+  if throttler.request(stream, viewer, Clock.monotonic()) == :send_upstream { ask(stream) }
+}
 
-  // Keep a timer set for next_tick(). Here no keyframe has come by then, so it asks again.
+fn on_keyframe(edit throttler: Throttler, stream: StreamId) {
+  show_reports(throttler.keyframe(stream, Clock.monotonic()))
+}
+
+fn on_leave(edit throttler: Throttler, viewer: ViewerId) {
+  show_reports(throttler.leave(viewer, Clock.monotonic()))
+}
+
+// Set your timer by this after every handler. None means that there's no need for one.
+fn time_to_tick(throttler: Throttler) -> Duration? {
+  due = try throttler.next_tick()
+  due - Clock.monotonic()
+}
+
+// If no keyframe has come by then, it asks again.
+fn on_timer(edit throttler: Throttler) {
   if throttler.next_tick() is some(due) {
-    for stream in throttler.tick(due) { Console.print("ask {stream} again") }
+    for stream in throttler.tick(due) { ask(stream) }
   }
+}
 
-  dropped = throttler.leave(ViewerId("bob"), start + 110ms)
-  answered = throttler.keyframe(camera, start + 130ms)
+// A throttler has to be closed, which hands back the requests that are still waiting.
+fn shut_down(take throttler: Throttler) {
+  handover = throttler.close(Clock.monotonic())
+  show_reports(handover.carried)
+}
 
-  // A throttler has to be closed, which hands back the requests that are still waiting.
-  handover = throttler.close(start + 200ms)
-  for report in dropped + answered + handover.carried {
+fn ask(stream: StreamId) { Console.print("ask {stream}") }
+
+fn show_reports(reports: [Report]) {
+  for report in reports {
     Console.print("{report.viewer} was {report.ending.name} after {report.waited}")
   }
 }
@@ -52,32 +71,26 @@ waiting viewer leaves or you close the throttler. Meanwhile each gap between its
 the last, up to `max_interval`. That runs from the interval, which is its default, to 10^14 ms.
 
 ```stet
-fn stall_example(start: MonotonicTime) {
-  camera = StreamId("camera")
-  var throttler = Throttler(100ms, stall_after: 2, max_interval: 500ms)
-  if throttler.request(camera, ViewerId("ann"), start) == :send_upstream {
-    Console.print("ask {camera}")
-  }
+fn start_with_stalls() -> Throttler { Throttler(100ms, stall_after: 2, max_interval: 500ms) }
 
-  // The sender is dead. Take the notices after each tick, keyframe and leave.
-  while throttler.next_tick() is some(due) and due - start < 1s {
-    for stream in throttler.tick(due) { Console.print("ask {stream} at {due - start}") }
-    for notice in throttler.take_notices() { show(notice) }
-  }
+// Call this after on_timer, on_keyframe and on_leave.
+fn check_stalls(edit throttler: Throttler) {
+  for notice in throttler.take_notices() { show_notice(notice) }
+}
 
-  if throttler.is_stalled(camera) { Console.print("{camera} needs another source") }
-
-  // With stalls on, this takes the place of close, and returns the last notices too.
-  closing = throttler.close_with_stalls(start + 1s)
-  for notice in closing.notices { show(notice) }
+// With stalls on, this takes the place of shut_down, and gets the last notices too.
+fn shut_down_with_stalls(take throttler: Throttler) {
+  now = Clock.monotonic()
+  closing = throttler.close_with_stalls(now)
+  for notice in closing.notices { show_notice(notice) }
   for report in closing.handover.carried {
     if closing.due(report.stream) is some(due) {
-      Console.print("{report.viewer}'s request is due at {due - start}")
+      Console.print("{report.viewer}'s request is due in {due - now}")
     }
   }
 }
 
-fn show(notice: Notice) {
+fn show_notice(notice: Notice) {
   match notice.change {
     :stalled(waiting) => Console.print("{notice.stream} stalled with {waiting} waiting")
     // The ending is :recovered, :deserted or :unresolved.
@@ -86,19 +99,18 @@ fn show(notice: Notice) {
 }
 ```
 
-Notices are kept until you take them. `close_with_stalls` works with stalls off too, so a forwarder
-that makes them a setting can always call it.
+Notices are kept until you take them, and `is_stalled(stream)` says whether one is stalled now.
+`close_with_stalls` works with stalls off too, so a forwarder that makes them a setting can always
+call it.
 
 ### Reconnects
 Call `reconnect` when a stream's sender has a new connection, with stalls on or off. If anyone waits
 on the stream, it's asked for again as soon as possible.
 
 ```stet
-fn on_reconnect(edit throttler: Throttler, stream: StreamId, now: MonotonicTime) {
-  if throttler.reconnect(stream, now) == :send_upstream { Console.print("ask {stream} anew") }
-
-  // The tick may be due sooner than it was, so set the timer again.
-  if throttler.next_tick() is some(due) { Console.print("tick in {due - now}") }
+// The tick may be due sooner than it was, so set the timer again after this too.
+fn on_reconnect(edit throttler: Throttler, stream: StreamId) {
+  if throttler.reconnect(stream, Clock.monotonic()) == :send_upstream { ask(stream) }
 }
 ```
 

@@ -10,7 +10,7 @@ cd "$scratch"
 stet new . tool empty > /dev/null
 stet add "$library" media/throttler
 
-# The program is README.md's examples, and a function that names the rest of the interface.
+# This names the parts of the interface that README.md's examples don't. forwarder.sh runs those.
 cat > src/rest.stet <<'END'
 import media/throttler {
   Closing, Ending, Handover, Interval, Report, StallAfter, StallChange, StallEnding, StreamId,
@@ -46,46 +46,20 @@ pub fn use_stalls(stall_after: StallAfter, start: MonotonicTime) {
 }
 END
 
-echo 'import ./rest' > src/main.stet
-sed -n '/^```stet$/,/^```$/p' "$library/README.md" | grep -v '^```' >> src/main.stet
-cat >> src/main.stet <<'END'
+cat > src/main.stet <<'END'
+import ./rest
 
 fn main() {
-  example(Clock.monotonic())
   rest.use_the_rest(100ms, Clock.monotonic())
-  stall_example(Clock.monotonic())
   rest.use_stalls(1, Clock.monotonic())
-
-  (camera, start) = (StreamId("camera"), Clock.monotonic())
-  var throttler = Throttler(100ms, stall_after: 1, max_interval: 1s)
-  _ = throttler.request(camera, ViewerId("ann"), start)
-  _ = throttler.tick(start + 100ms)
-  for later in [250ms, 260ms] { on_reconnect(edit throttler, camera, start + later) }
-  _ = throttler.close_with_stalls(start + 260ms)
 }
 END
 
 cat > expected <<'END'
-ask camera
-ask camera again
-bob was dropped after 110ms
-ann was answered after 130ms
 send_upstream, 1 received, 0s later
 1 waiting, 1 on camera
 camera carried, sent at start: true
-ask camera
-ask camera at 100ms
-ask camera at 200ms
-camera stalled with 1 waiting
-ask camera at 400ms
-ask camera at 800ms
-camera needs another source
-camera was unresolved after 800ms
-ann's request is due at 1.3s
 unresolved: true
-ask camera anew
-tick in 200ms
-tick in 90ms
 END
 
 stet run src/main.stet > out

@@ -1,0 +1,107 @@
+#!/bin/sh
+# Copies README.md's examples into a forwarder's own project, and runs them on a simulated clock.
+set -eu
+
+library=$PWD
+scratch=$(mktemp -d)
+trap 'rm -rf "$scratch"' EXIT
+cd "$scratch"
+
+stet new . tool empty > /dev/null
+stet add "$library" media/throttler
+
+sed -n '/^```stet$/,/^```$/p' "$library/README.md" | grep -v '^```' > src/main.stet
+echo 'fn main() { shut_down(start()) }' >> src/main.stet
+
+cat > src/main.tests <<'END'
+const cam = StreamId("cam")
+const ann = ViewerId("ann")
+const bob = ViewerId("bob")
+
+// Keeps each line that the forwarder prints, with the time at which it really did so.
+shared type Recorder { lines: List<(Int, Text)> = [] }
+
+Recorder is Console {
+  fn print(edit self, text: Str) { @lines.push((elapsed().ms(), text)) }
+  forward line
+}
+
+// A clock that stands still until a test moves it.
+shared type TestClock { elapsed: Duration = 0s }
+
+TestClock is Clock {
+  fn monotonic(self) -> MonotonicTime { MonotonicTime.distant_past() + @elapsed }
+  forward now, monotonic_micros
+}
+
+with Clock = TestClock {}, Console = Recorder {}
+
+fn elapsed() -> Duration { Clock.monotonic() - MonotonicTime.distant_past() }
+fn wait(time: Duration) { Clock.elapsed += time }
+fn wait_until(ms: Int) { Clock.elapsed = ms * 1ms }
+fn printed() -> List<Text> { Console.lines.map(((ms, text)) => "{ms} {text}") }
+
+fn fire_timer(edit throttler: Throttler) {
+  wait(time_to_tick(throttler) else panic("the timer isn't set"))
+  on_timer(edit throttler)
+}
+
+test "it asks again when no keyframe comes, and reports how each request ended" {
+  var throttler = start()
+  for viewer in [ann, bob] { on_request(edit throttler, cam, viewer) }
+  fire_timer(edit throttler)
+  wait_until(110)
+  on_leave(edit throttler, bob)
+  wait_until(130)
+  on_keyframe(edit throttler, cam)
+  on_request(edit throttler, cam, bob)
+  wait_until(150)
+  shut_down(throttler)
+  expect printed() == [
+    "0 ask cam",
+    "100 ask cam",
+    "110 bob was dropped after 110ms",
+    "130 ann was answered after 130ms",
+    "150 bob was carried after 20ms",
+  ]
+}
+
+test "it reports a dead sender, and backs off" {
+  var throttler = start_with_stalls()
+  on_request(edit throttler, cam, ann)
+  for _ in 0..4 {
+    fire_timer(edit throttler)
+    check_stalls(edit throttler)
+  }
+
+  expect throttler.is_stalled(cam)
+  wait_until(1000)
+  shut_down_with_stalls(throttler)
+  expect printed() == [
+    "0 ask cam",
+    "100 ask cam",
+    "200 ask cam",
+    "200 cam stalled with 1 waiting",
+    "400 ask cam",
+    "800 ask cam",
+    "1000 cam was unresolved after 800ms",
+    "1000 ann's request is due in 300ms",
+  ]
+}
+
+test "it asks a sender that reconnects, and sets its timer again" {
+  var throttler = Throttler(100ms, stall_after: 1, max_interval: 1s)
+  on_request(edit throttler, cam, ann)
+  fire_timer(edit throttler)
+  for (ms, left) in [(250, 200ms), (260, 90ms)] {
+    wait_until(ms)
+    on_reconnect(edit throttler, cam)
+    expect time_to_tick(throttler) == left
+  }
+
+  expect printed() == ["0 ask cam", "100 ask cam", "250 ask cam"]
+  shut_down_with_stalls(throttler)
+}
+END
+
+stet test --thorough
