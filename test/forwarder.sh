@@ -102,6 +102,28 @@ test "it asks a sender that reconnects, and sets its timer again" {
   expect printed() == ["0 ask cam", "100 ask cam", "250 ask cam"]
   shut_down_with_stalls(throttler)
 }
+
+test "the interval after a late timer is a whole one" {
+  var throttler = start()
+  on_request(edit throttler, cam, ann)
+  wait_until(190)
+  on_timer(edit throttler)
+  fire_timer(edit throttler)
+  expect printed() == ["0 ask cam", "190 ask cam", "290 ask cam"]
+  shut_down(throttler)
+}
+
+test "a request may be handled ahead of an overdue timer" {
+  var throttler = start()
+  on_request(edit throttler, cam, ann)
+  wait_until(101)
+  on_request(edit throttler, cam, bob)
+  wait_until(102)
+  on_timer(edit throttler)
+  expect printed() == ["0 ask cam", "102 ask cam"]
+  expect throttler.waiting_on(cam) == 2 and time_to_tick(throttler) == 100ms
+  shut_down(throttler)
+}
 END
 
 stet test --thorough
