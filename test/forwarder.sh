@@ -124,6 +124,54 @@ test "a request may be handled ahead of an overdue timer" {
   expect throttler.waiting_on(cam) == 2 and time_to_tick(throttler) == 100ms
   shut_down(throttler)
 }
+
+type Few = Int where 0 <= it <= 2
+type PauseMs = Int where 0 <= it <= 250
+
+// The timer may fire at any step, so it's early, late or lost. `timer_when_due` waits for it first.
+type Step =
+  | request(Few, Few)
+  | keyframe(Few)
+  | leave(Few)
+  | reconnect(Few)
+  | timer
+  | timer_when_due
+
+test "whenever the timer fires, requests really go an interval apart, and nothing panics" (
+  has_stalls: Bool,
+  steps: List<(PauseMs, Step)>,
+  last_pause: PauseMs,
+) {
+  var throttler = if has_stalls { start_with_stalls() } else { start() }
+  for (pause, step) in steps {
+    wait(pause * 1ms)
+    match step {
+      :request(s, v) => on_request(edit throttler, StreamId("{s}"), ViewerId("{v}"))
+      :keyframe(s) => on_keyframe(edit throttler, StreamId("{s}"))
+      :leave(v) => on_leave(edit throttler, ViewerId("{v}"))
+      :reconnect(s) => on_reconnect(edit throttler, StreamId("{s}"))
+      :timer | :timer_when_due => {
+        if step == :timer_when_due { wait(max(time_to_tick(throttler) else 0s, 0s)) }
+        on_timer(edit throttler)
+        if time_to_tick(throttler) is some(left) { expect left > 0s }  // It never spins.
+      }
+    }
+
+    check_stalls(edit throttler)
+  }
+
+  wait(last_pause * 1ms)
+  waiting = throttler.waiting()
+  if has_stalls { shut_down_with_stalls(throttler) } else { shut_down(throttler) }
+  expect printed().count(line => line.contains("carried") or line.contains("is due")) == waiting
+
+  var last_asked = Map<Text, Int>()
+  for (ms, text) in Console.lines {
+    if text.starts_with("ask") and last_asked.put(text, ms) is some(before) {
+      expect ms - before >= 100
+    }
+  }
+}
 END
 
 stet test --thorough
