@@ -22,6 +22,8 @@
 10. Given the same events, the stall settings never change how or when a request ends.
 11. After a reconnect, that stream's viewers never sit out the old back-off.
 12. A reconnect ends no wait and no stall, and changes nothing for any other stream.
+13. A forwarder that follows README.md's examples keeps rule 1 and doesn't panic, however late its
+    timer is.
 
 ## Other rules
 - Riding upstream doesn't end a wait. A request is `carried` only if it's still waiting when the

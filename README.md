@@ -6,8 +6,8 @@ that has stalled, and ask for it less often until its sender reconnects. The `th
 replays a recorded trace through it, and shows how long each viewer waited.
 
 ## The library
-It reads no clock and sends nothing. You pass in the time, such as `Clock.monotonic()`, and it tells
-you what to send. Its calls are in throttler.stet. To use it, run
+It reads no clock and sends nothing. You pass in the present time, from `Clock.monotonic()`, and it
+tells you what to send. Its calls are in throttler.stet. To use it, run
 `stet add THIS_FOLDER media/throttler` in your own project, with any scope in place of `media`.
 
 ```stet
@@ -32,14 +32,12 @@ fn on_leave(edit throttler: Throttler, viewer: ViewerId) {
 // Set your timer by this after every handler. None means that there's no need for one.
 fn time_to_tick(throttler: Throttler) -> Duration? {
   due = try throttler.next_tick()
-  due - Clock.monotonic()
+  max(due - Clock.monotonic(), 0s)
 }
 
-// If no keyframe has come by then, it asks again.
+// If no keyframe has come, it asks again. Timers are late, so this reads the clock too.
 fn on_timer(edit throttler: Throttler) {
-  if throttler.next_tick() is some(due) {
-    for stream in throttler.tick(due) { ask(stream) }
-  }
+  for stream in throttler.tick(Clock.monotonic()) { ask(stream) }
 }
 
 // A throttler has to be closed, which hands back the requests that are still waiting.
@@ -56,6 +54,17 @@ fn show_reports(reports: [Report]) {
   }
 }
 ```
+
+**Every call that takes a time needs the present time.** That's `request`, `keyframe`, `leave`,
+`reconnect`, `tick` and both ways of closing. Read the clock just before the call, and after taking
+any lock on the throttler, and then send what it says at once. `next_tick()` is only for setting
+your timer, so never pass its time to `tick`, or pass the time at which a packet arrived.
+- A time that's already past starts the interval too soon, so the sender is asked too often. If a
+  timer that's due at 100 ms fires at 190, `tick(due)` sends at 190 and 200, not 190 and 290.
+- A time that's earlier than the last call's is a panic, and the waiting requests go unreported.
+  `tick(due)` does that whenever another event is handled ahead of an overdue timer.
+
+A `tick` that's given the present time is safe however late or early it is.
 
 Any call may change `next_tick()`, so read it again after each. `waiting()`, `waiting_on(stream)`
 and `totals()` give the counts.
@@ -211,8 +220,8 @@ These hold for one throttler, through any sequence of calls that return:
 - `request`, `keyframe`, `leave`, `reconnect`, `tick`, `take_notices` and both ways of closing never
   panic, except by the run-time checks below. So no request is turned away.
 
-Calling `tick` on time, taking the notices, and sending what you're told to when you're told to, is
-up to you.
+Passing the present time, calling `tick` on time, taking the notices, and sending what you're told
+to when you're told to, is up to you.
 
 These hold for the command's standard output, given the entries that it read from the trace. Its
 rules are in src/throttle/account.stet, and its format is in transcript.stet beside that.
@@ -244,6 +253,8 @@ than the one before. The stall settings are within their limits, `max_interval` 
 So is a count that passes 2^56.
 
 **Only tested:**
+- That a forwarder made of the examples above keeps its requests an interval apart and doesn't
+  panic, whenever its timer fires. That's on a simulated clock, where sending takes no time.
 - Reading the options, splitting the trace into lines, and turning each line into an entry, skipping
   it or refusing it. So it's only tested that a good trace is accepted, with all of its events.
 - The order of requests that end together with equal waits, and of streams that are sent again

@@ -324,7 +324,8 @@ pub fn Throttler.next_tick(self) -> MonotonicTime? {
 }
 
 // Closes the gaps that have ended, and returns the streams that someone still waits on. Send a
-// request upstream for each of them now. If the call is late, their new gaps still start now.
+// request upstream for each of them now. Their new gaps start at `now`, so even if the call is
+// late, that has to be the present time, and not the one that `next_tick` gave.
 pub fn Throttler.tick(edit self, now: MonotonicTime) -> List<StreamId> {
   require now >= @now()
   claim never panics

@@ -118,6 +118,7 @@ test "a request may be handled ahead of an overdue timer" {
   on_request(edit throttler, cam, ann)
   wait_until(101)
   on_request(edit throttler, cam, bob)
+  expect time_to_tick(throttler) == 0s
   wait_until(102)
   on_timer(edit throttler)
   expect printed() == ["0 ask cam", "102 ask cam"]
@@ -151,7 +152,7 @@ test "whenever the timer fires, requests really go an interval apart, and nothin
       :leave(v) => on_leave(edit throttler, ViewerId("{v}"))
       :reconnect(s) => on_reconnect(edit throttler, StreamId("{s}"))
       :timer | :timer_when_due => {
-        if step == :timer_when_due { wait(max(time_to_tick(throttler) else 0s, 0s)) }
+        if step == :timer_when_due { wait(time_to_tick(throttler) else 0s) }
         on_timer(edit throttler)
         if time_to_tick(throttler) is some(left) { expect left > 0s }  // It never spins.
       }
