@@ -1,5 +1,5 @@
 // These tests run the real main on a simulated machine.
-import server/scenarios { CommandResult, run_command, start_command }
+import server/scenarios { CommandResult, run_command, start_command, write_file }
 
 const call = "# A short call.\r\n0 request camera ann\r\n\r\n40 keyframe camera"
 const call_report = """
@@ -343,8 +343,9 @@ test "a sender that keeps reconnecting is asked once an interval, and still stal
     """)
 }
 
+const forms = "`request STREAM VIEWER`, `keyframe STREAM`, `leave VIEWER` or `reconnect STREAM`"
+
 test "a reconnect with the wrong words or an earlier time is a bad line" with scenarios {
-  forms = "`request STREAM VIEWER`, `keyframe STREAM`, `leave VIEWER` or `reconnect STREAM`"
   with_tool(() => {
     for (input, problem) in [
       ("5 reconnect", "line 1: expected {forms} after the time"),
@@ -355,5 +356,60 @@ test "a reconnect with the wrong words or an earlier time is a bad line" with sc
       expect run_command("-i 100", input: input)
         == CommandResult { exit_code: 1, stderr: "throttle: {problem}\n" }
     }
+  })
+}
+
+fn warning_for(line_number: Int) -> Text {
+  "throttle: line {line_number}: warning: no line ending, so the trace may have been cut off\n"
+}
+
+// The interval is 100 ms, and the trace is read both from a file and from standard input.
+fn expect_result(input: Str, expected: CommandResult) {
+  write_file("trace", input)
+  expect run_command("-i 100 trace") == expected
+  expect run_command("-i 100", input: input) == expected
+}
+
+test "a last event with no LF is replayed, with a warning" with scenarios {
+  events = "0 request cam1 ann\n0 request cam12 bob\n50 keyframe cam1"
+  stdout = """
+    0 upstream cam1
+    0 upstream cam12
+    50 answered cam1 ann, waited 50 ms
+    50 carried cam12 bob, waited 50 ms, rides upstream at 100
+    total: 2 received, 1 answered, 0 dropped, 1 carried, 0 repeated, 2 upstream
+
+    """
+  with_tool(() => {
+    for end in ["", "\r"] {
+      expect_result(events + end, CommandResult { stdout, stderr: warning_for(3) })
+    }
+
+    for end in ["\n", "\r\n"] { expect_result(events + end, CommandResult { stdout }) }
+  })
+}
+
+test "there's no warning if the last line isn't an event, or is refused" with scenarios {
+  with_tool(() => {
+    expect_result("", CommandResult {
+      stdout: "total: 0 received, 0 answered, 0 dropped, 0 carried, 0 repeated, 0 upstream\n",
+    })
+
+    for last_line in ["# the en", "  "] {
+      expect_result("0 request cam ann\n{last_line}", CommandResult {
+        stdout: """
+          0 upstream cam
+          0 carried cam ann, waited 0 ms, rides upstream at 100
+          total: 1 received, 0 answered, 0 dropped, 1 carried, 0 repeated, 1 upstream
+
+          """,
+      })
+    }
+
+    expect_result("0 request cam ann\n50 keyfr", CommandResult {
+      exit_code: 1,
+      stdout: "0 upstream cam\n",
+      stderr: "throttle: line 2: expected {forms} after the time\n",
+    })
   })
 }
