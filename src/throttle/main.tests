@@ -413,3 +413,48 @@ test "there's no warning if the last line isn't an event, or is refused" with sc
     })
   })
 }
+
+// Each event is still one when its last name is cut short.
+table Sample | text: Str             | is_event: Bool {
+  request    | "5 request cam12 bob" | true
+  keyframe   | "5 keyframe cam12"    | true
+  leave      | "5 leave bob "        | true
+  reconnect  | "5 reconnect cam12"   | true
+  comment    | "# 5 keyframe cam12"  | false
+  spaces     | " \t"                 | false
+  empty      | ""                    | false
+}
+
+type Samples = List<Sample> where it.size <= 4
+
+test "wherever a line is cut, the report is that of the whole lines, or something is said" (
+  has_byte_order_mark: Bool,
+  whole: Samples,
+  last: Sample,
+  has_cr: Bool,
+) with scenarios {
+  ending = if has_cr { "\r\n" } else { "\n" }
+  var start = if has_byte_order_mark { "\u{FEFF}" } else { "" }
+  for line in whole { start += "{line.text}{ending}" }
+  last_line = "{last.text}{ending}"
+  with_tool(() => {
+    of_whole_lines = run_command("-i 100", input: start)
+    expect of_whole_lines.exit_code == 0 and of_whole_lines.stderr == ""
+    expect run_command("-i 100", input: start + last_line).stderr == ""
+    for size in 1..last_line.size {
+      input = start + last_line.first_bytes(size)
+      result = run_command("-i 100", input: input)
+      if result.stderr == "" { expect result == of_whole_lines }
+
+      // The warning is all that a missing LF changes.
+      ended = run_command("-i 100", input: input + "\n")
+      is_warned = last.is_event and ended.exit_code == 0
+      expect result
+        == if is_warned {
+          CommandResult { ..ended, stderr: warning_for(whole.size + 1) }
+        } else {
+          ended
+        }
+    }
+  })
+}
