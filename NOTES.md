@@ -24,6 +24,8 @@
 12. A reconnect ends no wait and no stall, and changes nothing for any other stream.
 13. A forwarder that follows README.md's examples keeps rule 1 and doesn't panic, however late its
     timer is.
+14. A replay that finishes warns exactly when its last line is an event with no LF. The warning
+    changes neither the report nor the exit code.
 
 ## Other rules
 - Riding upstream doesn't end a wait. A request is `carried` only if it's still waiting when the
@@ -53,6 +55,7 @@
 - Names in a trace are UTF-8 words, and are compared byte for byte. They can't have control
   characters, line or paragraph separators, or marks that change the direction of text.
 - Lines end with LF or CR LF. One with a CR between its words is refused, even if it's a comment.
+- A last event that ends in CR alone has no LF, so it gets the warning, which follows the report.
 - A bad line stops a replay. What was printed stands, and there are no carried lines, unresolved
   lines or totals.
 

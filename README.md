@@ -160,6 +160,13 @@ still waiting at the last event is `carried`. The exit code is 1 for a bad line,
 option or an unreadable file. It's 101 if the report couldn't be written, as on a full disk, and 141
 if its reader went away.
 
+A log from a forwarder that crashed, or is still running, often stops in mid-line. If a replay
+finishes, and its last line is an event with no LF, that line is replayed like any other, and this
+goes to standard error:
+```text
+throttle: line N: warning: no line ending, so the trace may have been cut off
+```
+
 `--stall-after N` turns stalls on, and `--max-interval MS` lets a stalled stream's gap grow. They
 have the same limits as in the library.
 
@@ -223,7 +230,7 @@ These hold for one throttler, through any sequence of calls that return:
 Passing the present time, calling `tick` on time, taking the notices, and sending what you're told
 to when you're told to, is up to you.
 
-These hold for the command's standard output, given the entries that it read from the trace. Its
+These hold for the command's output, given the entries that it read from the trace. Its
 rules are in src/throttle/account.stet, and its format is in transcript.stet beside that.
 - Each upstream request that the throttler allows is printed once, in order, and no other is. Two
   for the same stream are at least the interval apart.
@@ -245,6 +252,8 @@ rules are in src/throttle/account.stet, and its format is in transcript.stet bes
   replay finished.
 - It opens the trace that you named, and parses every line that it reads, up to the end or to the
   first that's refused.
+- It warns once if it finishes and the last line that it read is an event with no LF, and otherwise
+  never. Telling whether a line had an LF is only tested.
 - No trace makes it give the throttler a time that runs backward.
 
 **Checked at run time:** in the library, the interval is positive, and no call's time is earlier
@@ -265,6 +274,7 @@ So is a count that passes 2^56.
   command backs off when you ask it to.
 - That the totals say `0 stalled` only with stalls on, and that a bad line leaves no `unresolved`
   lines.
-- The error messages, which error gets which exit code, and noticing that output was lost.
+- The error messages, the warning's words and line number, which error gets which exit code, and
+  noticing that output was lost.
 - That long traces are replayed quickly, even if 200,000 streams reconnect. That reading `next_tick`
   or a count stays quick with many streams and viewers, and with 200,000 stalled streams.

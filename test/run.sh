@@ -53,6 +53,12 @@ printf '0 request camera ann\n950 reconnect camera\n1000 keyframe camera\n' |
 awk '{ sub(/5 upstream/, "6 upstream"); print } /^800 / { print "950 upstream camera" }' expected |
   diff - out
 
+# A trace that's cut off in its last event gets the same report, and then a warning.
+"$PROGRAM" --interval 100 call.trace > expected
+echo 'throttle: line 8: warning: no line ending, so the trace may have been cut off' >> expected
+printf '%s' "$(cat call.trace)" | "$PROGRAM" --interval 100 > out 2>&1
+diff expected out
+
 # A report that can't be written isn't a success.
 if [ -w /dev/full ]; then
   code=0

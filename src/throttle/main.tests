@@ -1,7 +1,7 @@
 // These tests run the real main on a simulated machine.
 import server/scenarios { CommandResult, run_command, start_command, write_file }
 
-const call = "# A short call.\r\n0 request camera ann\r\n\r\n40 keyframe camera"
+const call = "# A short call.\r\n0 request camera ann\r\n\r\n40 keyframe camera\r\n"
 const call_report = """
   0 upstream camera
   40 answered camera ann, waited 40 ms
@@ -138,7 +138,7 @@ test "a reader that goes away ends the tool with 141" with scenarios {
 // The interval is 100 ms, and `;` separates the trace's lines.
 fn expect_report(settings: Str, events: Str, report: Str) {
   scenarios.run(main, autostart: false, () => {
-    expect run_command("--interval 100 {settings}", input: events.replace(";", "\n"))
+    expect run_command("--interval 100 {settings}", input: events.replace(";", "\n") + "\n")
       == CommandResult { stdout: "{report}\n" }
   })
 }
