@@ -458,3 +458,34 @@ test "wherever a line is cut, the report is that of the whole lines, or somethin
     }
   })
 }
+
+test "a name with a special space in it is a bad line" with scenarios {
+  refused = CommandResult {
+    exit_code: 1,
+    stdout: "0 upstream cam\n",
+    stderr: "throttle: line 2: a name has a special space in it, such as a no-break or zero-width one\n",
+  }
+
+  with_tool(() => {
+    for line in [
+      "5 keyframe cam\u{A0}",
+      "5 keyframe cam\u{200B}",
+      "5 leave \u{FEFF}ann",
+      "5 request cam b\u{3000}ob",
+      "5 reconnect c\u{2060}am",
+    ] {
+      expect_result("0 request cam ann\n{line}\n", refused)
+    }
+  })
+}
+
+test "a byte-order mark at the start, a comment's spaces and a name's joiners are fine"
+    with scenarios {
+  events = "\u{FEFF}# a\u{A0}call;0 request cam a\u{200C}b;5 request cam c\u{200D}d;9 keyframe cam"
+  expect_report("", events, """
+    0 upstream cam
+    9 answered cam a\u{200C}b, waited 9 ms
+    9 answered cam c\u{200D}d, waited 4 ms
+    total: 2 received, 2 answered, 0 dropped, 0 carried, 0 repeated, 1 upstream
+    """)
+}
