@@ -50,6 +50,39 @@ test "a name has to be printable text" {
   expect parse_line(concat(["5 reconnect ", [0x1b], "[2J"])) fails :unprintable
 }
 
+// This goes by Unicode's own list of spaces, and not by the ranges that the code has.
+fn is_blank(char: Char) -> Bool {
+  char.is_space() or char is '\u{200B}' | '\u{2060}' | '\u{FEFF}'
+}
+
+fn printable_chars() -> List<Char> {
+  var chars = List<Char>()
+  for code in 0x21..=0x10FFFF {
+    if Char.of(u32(code)) is some(char) and not char.is_unsafe_to_print() { chars.push(char) }
+  }
+
+  chars
+}
+
+test "no name has any kind of space in it, anywhere" {
+  spaces = printable_chars().filter(char => is_blank(char))
+  expect spaces.size == 19
+  for space in spaces {
+    for word in ["{space}cam", "c{space}am", "cam{space}", "{space}"] {
+      for event in ["request _ ann", "request cam _", "keyframe _", "leave _", "reconnect _"] {
+        expect parse_line("5 {event.replace("_", word)}") fails
+      }
+    }
+  }
+}
+
+test "every other printable character stays in a name as it is" {
+  for char in printable_chars() {
+    if is_blank(char) { continue }
+    expect parse_line("5 leave a{char}") == Entry { at: 5, event: :leave(ViewerId("a{char}")) }
+  }
+}
+
 test "a damaged line is read or refused, without a panic" (position: u8, byte: u8) {
   var line = copy "120 request camera ann".bytes
   line[Int(position) % line.size] = byte
