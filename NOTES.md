@@ -26,6 +26,8 @@
     timer is.
 14. A replay that finishes warns exactly when its last line is an event with no LF. The warning
     changes neither the report nor the exit code.
+15. A name with a special space is never replayed, and that refusal changes no other trace's report
+    or exit code.
 
 ## Other rules
 - Riding upstream doesn't end a wait. A request is `carried` only if it's still waiting when the
@@ -54,6 +56,8 @@
 - Requests that end together are printed longest wait first, and then by stream and viewer.
 - Names in a trace are UTF-8 words, and are compared byte for byte. They can't have control
   characters, line or paragraph separators, or marks that change the direction of text.
+- If a line's names have both one of those and a special space, the message is about the space. A
+  special space never separates words, and a comment may have any.
 - Lines end with LF or CR LF. One with a CR between its words is refused, even if it's a comment.
 - A last event that ends in CR alone has no LF, so it gets the warning, which follows the report.
 - A bad line stops a replay. What was printed stands, and there are no carried lines, unresolved

@@ -160,6 +160,10 @@ still waiting at the last event is `carried`. The exit code is 1 for a bad line,
 option or an unreadable file. It's 101 if the report couldn't be written, as on a full disk, and 141
 if its reader went away.
 
+A line is bad if a name in it has a special space, as pasted text can. Those are U+00A0, U+1680,
+U+2000 to U+200B, U+202F, U+205F, U+2060, U+3000 and U+FEFF. The joiners that Persian and emoji need
+are fine, and the library's names aren't restricted.
+
 A log from a forwarder that crashed, or is still running, often stops in mid-line. If a replay
 finishes, and its last line is an event with no LF, that line is replayed like any other, and this
 goes to standard error:
@@ -265,7 +269,8 @@ So is a count that passes 2^56.
 - That a forwarder made of the examples above keeps its requests an interval apart and doesn't
   panic, whenever its timer fires. That's on a simulated clock, where sending takes no time.
 - Reading the options, splitting the trace into lines, and turning each line into an entry, skipping
-  it or refusing it. So it's only tested that a good trace is accepted, with all of its events.
+  it or refusing it. So it's only tested that a good trace is accepted, with all of its events, and
+  that a name with a special space is refused.
 - The order of requests that end together with equal waits, and of streams that are sent again
   together. The order of stalls that end together, and where a notice's line falls among the other
   lines. The whole output is compared with a plain model's on generated traces.

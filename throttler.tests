@@ -16,6 +16,14 @@ test "many viewers' requests go upstream as one, and one keyframe answers them a
   expect throttler.close(at(50)).carried == [report(screen, ann, :carried, 40ms)]
 }
 
+test "a name may have any space in it, and is then another name" {
+  (stream, viewer) = (StreamId("camera\u{A0}"), ViewerId("\u{200B}ann"))
+  var throttler = Throttler(100ms)
+  expect throttler.request(stream, viewer, at(0)) == :send_upstream
+  expect throttler.keyframe(camera, at(5)) == [] and throttler.leave(ann, at(5)) == []
+  expect throttler.close(at(5)).carried == [report(stream, viewer, :carried, 5ms)]
+}
+
 test "a request is sent again in each interval until it's answered" {
   var throttler = Throttler(100ms)
   expect throttler.next_tick() is none

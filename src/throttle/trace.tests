@@ -70,10 +70,16 @@ test "no name has any kind of space in it, anywhere" {
   for space in spaces {
     for word in ["{space}cam", "c{space}am", "cam{space}", "{space}"] {
       for event in ["request _ ann", "request cam _", "keyframe _", "leave _", "reconnect _"] {
-        expect parse_line("5 {event.replace("_", word)}") fails
+        expect parse_line("5 {event.replace("_", word)}") fails :special_space
       }
     }
   }
+}
+
+test "a special space is named ahead of a control character, but only in a name" {
+  expect parse_line("5 request a\u{1B} b\u{A0}") fails :special_space
+  expect parse_line("5\u{A0}keyframe cam") fails :bad_time
+  expect parse_line("5 keyframe\u{A0}cam") fails :bad_event
 }
 
 test "every other printable character stays in a name as it is" {
