@@ -1,9 +1,7 @@
 # Notes
 
 ## Open questions about the spec
-1. **If a stream that isn't stalled reconnects while its `tick` is overdue, is that `tick` soon
-   enough?** Here it is: the timer is already due, and a viewer's request waits for it too. A
-   stalled stream doesn't. A replay's ticks are never late, so only a forwarder can see this.
+None.
 
 ## Rules that must always hold
 1. A sender never gets two requests for the same stream less than one interval apart.
@@ -81,7 +79,9 @@
 
 ### Reconnects
 - If anyone waits on a stream that reconnects, it's asked for as soon as rule 1 allows: at once, or
-  else one interval after its last request. The open question above is the one exception.
+  else one interval after its last request.
+- The one exception is a stream that isn't stalled, and reconnects while its `tick` is overdue. That
+  `tick` asks for it.
 - That's an ordinary upstream request. Reconnects that come before it goes all share it.
 - If the stream is stalled, the gap after that request is two intervals, and later ones double. None
   exceeds the maximum.

@@ -125,8 +125,9 @@ fn on_reconnect(edit throttler: Throttler, stream: StreamId) {
 
 A stalled stream is asked for at once if an interval has passed since its last request. Otherwise
 the verdict is `:held`, and if someone waits, the `tick` that's due at the end of that interval
-asks. A stalled stream's back-off then starts over, from two intervals. A reconnect isn't a picture,
-so viewers go on waiting, a stall goes on, and the count toward a stall isn't reset.
+asks. A stalled stream's back-off then starts over, from two intervals. A stream that isn't stalled
+is always left to its `tick`, even an overdue one. A reconnect isn't a picture, so viewers go on
+waiting, a stall goes on, and the count toward a stall isn't reset.
 
 ## The command
 Build it with `stet build src/throttle/main.stet -o tmp/throttle`. It reads the file that you name,

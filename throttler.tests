@@ -243,7 +243,8 @@ test "a stalled stream that reconnects doesn't wait for an overdue tick, and isn
 test "any other stream that reconnects is asked for by its next tick, even an overdue one" {
   var throttler = Throttler(100ms)
   expect throttler.request(camera, ann, at(0)) == :send_upstream
-  for ms in [50, 150] {
+  times: List<Int> = each([150], [50, 150])
+  for ms in times {
     expect throttler.reconnect(camera, at(ms)) == :held and throttler.next_tick() == at(100)
   }
 
