@@ -58,7 +58,7 @@ fn show_reports(reports: [Report]) {
 **Every call that takes a time needs the present time.** That's `request`, `keyframe`, `leave`,
 `reconnect`, `tick` and both ways of closing. Read the clock just before the call, and after taking
 any lock on the throttler, and then send what it says at once. `next_tick()` is only for setting
-your timer, so never pass its time to `tick`, or pass the time at which a packet arrived.
+your timer. Don't pass its time to `tick`, and don't pass the time at which a packet arrived.
 - A time that's already past starts the interval too soon, so the sender is asked too often. If a
   timer that's due at 100 ms fires at 190, `tick(due)` sends at 190 and 200, not 190 and 290.
 - A time that's earlier than the last call's is a panic, and the waiting requests go unreported.
@@ -78,6 +78,9 @@ Stalls are off unless you pass `stall_after`, from 1 to 1,000,000. A stream then
 many upstream requests have gone unanswered. It stays stalled until a keyframe comes, its last
 waiting viewer leaves or you close the throttler. Meanwhile each gap between its requests is twice
 the last, up to `max_interval`. That runs from the interval, which is its default, to 10^14 ms.
+
+The count toward a stall starts over whenever nobody waits, so viewers who keep leaving and
+returning can hide a dead sender.
 
 ```stet
 fn start_with_stalls() -> Throttler { Throttler(100ms, stall_after: 2, max_interval: 500ms) }
@@ -129,6 +132,9 @@ asks. A stalled stream's back-off then starts over, from two intervals. A stream
 is always left to its `tick`, even an overdue one. A reconnect isn't a picture, so viewers go on
 waiting, a stall goes on, and the count toward a stall isn't reset.
 
+So a sender that keeps reconnecting is asked as often as once an interval. One that has just
+reconnected may be reported as stalled before it's asked.
+
 ## The command
 Build it with `stet build src/throttle/main.stet -o tmp/throttle`. It reads the file that you name,
 or else standard input.
@@ -161,9 +167,12 @@ still waiting at the last event is `carried`. The exit code is 1 for a bad line,
 option or an unreadable file. It's 101 if the report couldn't be written, as on a full disk, and 141
 if its reader went away.
 
+A replay prints every upstream request, so one stray, huge time can print billions of lines.
+
 A line is bad if a name in it has a special space, as pasted text can. Those are U+00A0, U+1680,
 U+2000 to U+200B, U+202F, U+205F, U+2060, U+3000 and U+FEFF. The joiners that Persian and emoji need
-are fine, and the library's names aren't restricted.
+are fine, and the library's names aren't restricted. Names are compared byte for byte, here and in
+the library, so those that only look alike are different names.
 
 A log from a forwarder that crashed, or is still running, often stops in mid-line. If a replay
 finishes, and its last line is an event with no LF, that line is replayed like any other, and this
@@ -171,6 +180,8 @@ goes to standard error:
 ```text
 throttle: line N: warning: no line ending, so the trace may have been cut off
 ```
+A trace that's cut off between lines gives no warning. A file is read only as far as it reached when
+it was opened, and mustn't be overwritten meanwhile.
 
 `--stall-after N` turns stalls on, and `--max-interval MS` lets a stalled stream's gap grow. They
 have the same limits as in the library.
