@@ -101,7 +101,7 @@ expect replayed(100, ["5 leave ann", "4 leave ann"]) fails :out_of_order
 type Stream = a | b | c
 type Viewer = ann | bob | cy
 type Action = request(Stream, Viewer) | keyframe(Stream) | leave(Viewer) | reconnect(Stream)
-type Gap = Int where 0 <= it <= 6
+type PauseMs = Int where 0 <= it <= 6  // The time between one event and the next.
 type ShortInterval = Int where 1 <= it <= 9
 type SmallCount = Int where 1 <= it <= 3
 type ShortExtra = Int where 0 <= it <= 20
@@ -183,8 +183,8 @@ fn Model.end(edit self, ending: Str, stall_ending: Str, ends: fn(Waiter) -> Bool
   }
 }
 
-fn Model.step(edit self, gap: Gap, action: Action) {
-  for _ in 0..gap {
+fn Model.step(edit self, pause: PauseMs, action: Action) {
+  for _ in 0..pause {
     @now += 1
     @send_what_is_allowed()
   }
@@ -223,14 +223,14 @@ fn Model.finish(edit self) {
 }
 
 fn expect_same_as_model(
-  steps: [(Gap, Action)],
+  steps: [(PauseMs, Action)],
   interval: IntervalMs,
   stall_after: StallAfter? = none,
   max_interval: IntervalMs? = none,
 ) {
   var model = Model { interval, stall_after, max_interval }, lines = List<Text>()
-  for (gap, action) in steps {
-    model.step(gap, action)
+  for (pause, action) in steps {
+    model.step(pause, action)
     lines.push(match action {
       :request(stream, viewer) => "{model.now} request {stream.name} {viewer.name}"
       :keyframe(stream) => "{model.now} keyframe {stream.name}"
@@ -243,7 +243,10 @@ fn expect_same_as_model(
   expect replayed(interval, lines.map(line => line[..]), stall_after, max_interval) == model.lines
 }
 
-test "the whole report matches the model's" (interval: ShortInterval, steps: List<(Gap, Action)>) {
+test "the whole report matches the model's" (
+  interval: ShortInterval,
+  steps: List<(PauseMs, Action)>,
+) {
   expect_same_as_model(steps, interval)
 }
 
@@ -251,7 +254,7 @@ test "the whole report matches the model's with stalls on" (
   interval: ShortInterval,
   stall_after: SmallCount,
   extra: ShortExtra?,
-  steps: List<(Gap, Action)>,
+  steps: List<(PauseMs, Action)>,
 ) {
   expect_same_as_model(steps, interval, stall_after, extra.map(ms => IntervalMs(interval + ms)))
 }
