@@ -1,5 +1,19 @@
-// These tests run the real main on a simulated machine.
-import server/scenarios { CommandResult, run_command, start_command, write_file }
+// These tests run the real main on a simulated machine, and are grouped by subject.
+import server/scenarios { CommandResult, run_command, start_command }
+
+// Runs the command on a trace, which has to give the same result from a file and from standard
+// input.
+fn run_on(input: [u8], options: Str = "-i 100") -> CommandResult {
+  var result = CommandResult {}
+  scenarios.run(main, autostart: false, files: [("trace", input)], () => {
+    result = run_command("{options} trace")
+    expect run_command(options, input) == result
+  })
+
+  result
+}
+
+// ---- Options, input and output ----
 
 const call = "# A short call.\r\n0 request camera ann\r\n\r\n40 keyframe camera\r\n"
 const call_report = """
@@ -9,144 +23,76 @@ const call_report = """
 
   """
 
-fn with_tool(scene: fn()) {
-  scenarios.run(main, autostart: false, files: [("call", call)], scene)
-}
-
 test "a trace comes from a file or from standard input" with scenarios {
-  with_tool(() => {
-    expect run_command("--interval 100 call") == CommandResult { stdout: call_report }
-    expect run_command("-i 100", input: call) == CommandResult { stdout: call_report }
+  expect run_on(call, "--interval 100") == CommandResult { stdout: call_report }
+  scenarios.run(main, autostart: false, () => {
     expect run_command("-i 100 -", input: call) == CommandResult { stdout: call_report }
   })
 }
 
-test "a bad line stops the replay with its number, and no totals" with scenarios {
-  with_tool(() => {
-    expect run_command("-i 100", input: "5 request camera ann\n\n4 keyframe camera\n")
-      == CommandResult {
-        exit_code: 1,
-        stdout: "5 upstream camera\n",
-        stderr: "throttle: line 3: the time is earlier than the one before it\n",
-      }
-
-    expect run_command("-i 100", input: "soon leave ann\n") == CommandResult {
-      exit_code: 1,
-      stderr: "throttle: line 1: expected a time in whole milliseconds, from 0 to 10^14\n",
-    }
-  })
-}
-
-test "a trace whose lines end in CR alone isn't taken for one long comment" with scenarios {
-  with_tool(() => {
-    expect run_command("-i 100", input: "# A short call.\r0 request camera ann\r")
-      == CommandResult {
-        exit_code: 1,
-        stderr: "throttle: line 1: lines have to end with LF or CR LF, and not CR alone\n",
-      }
-  })
-}
-
-type LineKind = request | comment | blank
-
-table LineEnding | text: Str {
-  lf             | "\n"
-  cr_lf          | "\r\n"
-  cr             | "\r"
-}
-
-// The replay's proofs start from the entries, so this checks that none goes missing before then.
-test "every request is counted, or else the trace is refused" (
-  lines: List<(LineKind, LineEnding)>,
-  has_last_ending: Bool,
-) with scenarios {
-  var input = ""
-  for number, (kind, ending) in lines {
-    input += match kind {
-      :request => "{number} request camera {number}"
-      :comment => "# {number} request camera {number}"
-      :blank => " "
-    }
-
-    if has_last_ending or number < lines.size - 1 { input += ending.text }
-  }
-
-  requests = lines.count(((kind, _)) => kind == :request)
-  has_lone_cr = lines.any(((_, ending)) => ending == :cr)
-  with_tool(() => {
-    result = run_command("-i 100", input: input)
-    if has_lone_cr and result.exit_code == 1 {
-      expect not result.stdout.contains("total:")
-    } else {
-      expect result.exit_code == 0 and result.stdout.contains("total: {requests} received")
-    }
-  })
-}
-
 test "a missing file or a bad interval exits with 2" with scenarios {
-  with_tool(() => {
+  scenarios.run(main, autostart: false, () => {
     expect run_command("-i 100 x")
       == CommandResult { exit_code: 2, stderr: "throttle: \"x\": no such file or folder\n" }
-    for arguments in ["call", "-i 0 call", "-i -5 call", "-i 100000000000001 call"] {
-      result = run_command(arguments)
-      expect result.exit_code == 2 and result.stdout == "" and result.stderr.contains("interval")
-    }
   })
+
+  for options in ["", "-i 0", "-i -5", "-i 100000000000001"] {
+    result = run_on(call, options)
+    expect result.exit_code == 2 and result.stdout == "" and result.stderr.contains("interval")
+  }
 }
 
 test "a bad stall setting exits with 2, and says why" with scenarios {
-  with_tool(() => {
-    for (settings, reason) in [
-      ("--stall-after 0", "--stall-after"),
-      ("--stall-after 1000001", "--stall-after"),
-      ("--stall-after 2 --max-interval 99", "--max-interval can't be less than --interval"),
-      ("--stall-after 2 --max-interval 100000000000001", "--max-interval"),
-      ("--max-interval 500", "--max-interval needs --stall-after"),
-      ("--max-interval 100", "--max-interval needs --stall-after"),
-    ] {
-      result = run_command("-i 100 {settings} call")
-      expect result.exit_code == 2 and result.stdout == "" and result.stderr.contains(reason)
-    }
-  })
+  for (settings, reason) in [
+    ("--stall-after 0", "--stall-after"),
+    ("--stall-after 1000001", "--stall-after"),
+    ("--stall-after 2 --max-interval 99", "--max-interval can't be less than --interval"),
+    ("--stall-after 2 --max-interval 100000000000001", "--max-interval"),
+    ("--max-interval 500", "--max-interval needs --stall-after"),
+    ("--max-interval 100", "--max-interval needs --stall-after"),
+  ] {
+    result = run_on(call, "-i 100 {settings}")
+    expect result.exit_code == 2 and result.stdout == "" and result.stderr.contains(reason)
+  }
 }
 
 test "stall settings at their limits are accepted" with scenarios {
-  with_tool(() => {
-    for settings in ["1 --max-interval 100", "1000000 --max-interval 100000000000000"] {
-      expect run_command("-i 100 --stall-after {settings} call")
-        == CommandResult { stdout: "{call_report.trim()}, 0 stalled\n" }
-    }
-  })
-}
-
-test "a bad line leaves a stall with no unresolved line" with scenarios {
-  with_tool(() => {
-    result = run_command("-i 100 --stall-after 1", input: "0 request cam ann\n150 leave bob\n?\n")
-    expect result.exit_code == 1
-    expect result.stdout == "0 upstream cam\n100 stalled cam, 1 waiting\n100 upstream cam\n"
-  })
+  for settings in ["1 --max-interval 100", "1000000 --max-interval 100000000000000"] {
+    expect run_on(call, "-i 100 --stall-after {settings}")
+      == CommandResult { stdout: "{call_report.trim()}, 0 stalled\n" }
+  }
 }
 
 test "a reader that goes away ends the tool with 141" with scenarios {
-  with_tool(() => {
+  scenarios.run(main, autostart: false, files: [("call", call)], () => {
     process = start_command("-i 100 call")
     process.close_output()
     expect process.wait_for_exit(1m) == 141
   })
 }
 
-// The interval is 100 ms, and `;` separates the trace's lines.
-fn expect_report(settings: Str, events: Str, report: Str) {
-  scenarios.run(main, autostart: false, () => {
-    expect run_command("--interval 100 {settings}", input: events.replace(";", "\n") + "\n")
-      == CommandResult { stdout: "{report}\n" }
-  })
+// ---- Names ----
+
+test "a byte-order mark at the start, a comment's spaces and a name's joiners are fine"
+    with scenarios {
+  input = "\u{FEFF}# a\u{A0}call\n0 request cam a\u{200C}b\n5 request cam c\u{200D}d\n"
+    + "9 keyframe cam\n"
+  stdout = """
+    0 upstream cam
+    9 answered cam a\u{200C}b, waited 9 ms
+    9 answered cam c\u{200D}d, waited 4 ms
+    total: 2 received, 2 answered, 0 dropped, 0 carried, 0 repeated, 1 upstream
+
+    """
+  expect run_on(input) == CommandResult { stdout }
 }
 
+// ---- Stalls ----
+
 test "the gap doubles up to the maximum, and new asks don't shorten it" with scenarios {
-  events = "0 request cam ann; 450 request cam bob; 460 request cam ann; 1500 keyframe cam; "
-    + "1510 request cam cy"
-  expect_report("--stall-after 2 --max-interval 500", events, """
+  input = "0 request cam ann\n450 request cam bob\n460 request cam ann\n1500 keyframe cam\n"
+    + "1510 request cam cy\n"
+  stdout = """
     0 upstream cam
     100 upstream cam
     200 stalled cam, 1 waiting
@@ -160,13 +106,15 @@ test "the gap doubles up to the maximum, and new asks don't shorten it" with sce
     1510 upstream cam
     1510 carried cam cy, waited 0 ms, rides upstream at 1610
     total: 3 received, 2 answered, 0 dropped, 1 carried, 1 repeated, 7 upstream, 1 stalled
-    """)
+
+    """
+  expect run_on(input, "-i 100 --stall-after 2 --max-interval 500") == CommandResult { stdout }
 }
 
 test "a recovery shrinks the gap to one interval, and starts the count again" with scenarios {
-  events = "0 request cam ann; 420 keyframe cam; 430 request cam bob; 550 request cam cy; "
-    + "650 keyframe cam"
-  expect_report("--stall-after 2 --max-interval 500", events, """
+  input = "0 request cam ann\n420 keyframe cam\n430 request cam bob\n550 request cam cy\n"
+    + "650 keyframe cam\n"
+  stdout = """
     0 upstream cam
     100 upstream cam
     200 stalled cam, 1 waiting
@@ -179,13 +127,15 @@ test "a recovery shrinks the gap to one interval, and starts the count again" wi
     650 answered cam bob, waited 220 ms
     650 answered cam cy, waited 100 ms
     total: 3 received, 3 answered, 0 dropped, 0 carried, 0 repeated, 6 upstream, 1 stalled
-    """)
+
+    """
+  expect run_on(input, "-i 100 --stall-after 2 --max-interval 500") == CommandResult { stdout }
 }
 
 test "the count starts again when nobody waits, and a keyframe at an interval's end is late"
     with scenarios {
-  events = "0 request cam ann; 150 leave ann; 160 request cam bob; 400 keyframe cam"
-  expect_report("--stall-after 2 --max-interval 500", events, """
+  input = "0 request cam ann\n150 leave ann\n160 request cam bob\n400 keyframe cam\n"
+  stdout = """
     0 upstream cam
     100 upstream cam
     150 dropped cam ann, waited 150 ms
@@ -196,13 +146,15 @@ test "the count starts again when nobody waits, and a keyframe at an interval's 
     400 answered cam bob, waited 240 ms
     400 recovered cam, stalled 0 ms
     total: 2 received, 1 answered, 1 dropped, 0 carried, 0 repeated, 5 upstream, 1 stalled
-    """)
+
+    """
+  expect run_on(input, "-i 100 --stall-after 2 --max-interval 500") == CommandResult { stdout }
 }
 
 test "one departure ends two stalls and leaves a third" with scenarios {
-  events = "0 request b ann; 0 request a ann; 0 request c ann; 10 request c bob; "
-    + "150 leave ann; 160 request a cy; 250 keyframe a"
-  expect_report("--stall-after 1 --max-interval 500", events, """
+  input = "0 request b ann\n0 request a ann\n0 request c ann\n10 request c bob\n150 leave ann\n"
+    + "160 request a cy\n250 keyframe a\n"
+  stdout = """
     0 upstream b
     0 upstream a
     0 upstream c
@@ -222,12 +174,14 @@ test "one departure ends two stalls and leaves a third" with scenarios {
     250 carried c bob, waited 240 ms, rides upstream at 300
     250 unresolved c, stalled 150 ms
     total: 5 received, 1 answered, 3 dropped, 1 carried, 0 repeated, 7 upstream, 3 stalled
-    """)
+
+    """
+  expect run_on(input, "-i 100 --stall-after 1 --max-interval 500") == CommandResult { stdout }
 }
 
 test "gaps of different lengths end together" with scenarios {
-  events = "0 request z ann; 200 request a bob; 350 keyframe other"
-  expect_report("--stall-after 1 --max-interval 500", events, """
+  input = "0 request z ann\n200 request a bob\n350 keyframe other\n"
+  stdout = """
     0 upstream z
     100 stalled z, 1 waiting
     100 upstream z
@@ -240,12 +194,14 @@ test "gaps of different lengths end together" with scenarios {
     350 unresolved a, stalled 50 ms
     350 unresolved z, stalled 250 ms
     total: 2 received, 0 answered, 0 dropped, 2 carried, 0 repeated, 5 upstream, 2 stalled
-    """)
+
+    """
+  expect run_on(input, "-i 100 --stall-after 1 --max-interval 500") == CommandResult { stdout }
 }
 
 test "without a maximum, a stall is reported and nothing backs off" with scenarios {
-  events = "0 request cam ann; 350 keyframe cam"
-  expect_report("--stall-after 1", events, """
+  input = "0 request cam ann\n350 keyframe cam\n"
+  stdout = """
     0 upstream cam
     100 stalled cam, 1 waiting
     100 upstream cam
@@ -254,12 +210,16 @@ test "without a maximum, a stall is reported and nothing backs off" with scenari
     350 answered cam ann, waited 350 ms
     350 recovered cam, stalled 250 ms
     total: 1 received, 1 answered, 0 dropped, 0 carried, 0 repeated, 4 upstream, 1 stalled
-    """)
+
+    """
+  expect run_on(input, "-i 100 --stall-after 1") == CommandResult { stdout }
 }
 
+// ---- Reconnects ----
+
 test "after a reconnect, a viewer doesn't wait for the gap's end" with scenarios {
-  events = "0 request cam ann; 1000 reconnect cam; 1080 keyframe cam"
-  expect_report("--stall-after 2 --max-interval 1000", events, """
+  input = "0 request cam ann\n1000 reconnect cam\n1080 keyframe cam\n"
+  stdout = """
     0 upstream cam
     100 upstream cam
     200 stalled cam, 1 waiting
@@ -270,12 +230,14 @@ test "after a reconnect, a viewer doesn't wait for the gap's end" with scenarios
     1080 answered cam ann, waited 1080 ms
     1080 recovered cam, stalled 880 ms
     total: 1 received, 1 answered, 0 dropped, 0 carried, 0 repeated, 6 upstream, 1 stalled
-    """)
+
+    """
+  expect run_on(input, "-i 100 --stall-after 2 --max-interval 1000") == CommandResult { stdout }
 }
 
 test "a reconnect starts the back-off over within the same stall" with scenarios {
-  events = "0 request cam ann; 1000 reconnect cam; 1700 request cam bob"
-  expect_report("--stall-after 2 --max-interval 1000", events, """
+  input = "0 request cam ann\n1000 reconnect cam\n1700 request cam bob\n"
+  stdout = """
     0 upstream cam
     100 upstream cam
     200 stalled cam, 1 waiting
@@ -289,13 +251,15 @@ test "a reconnect starts the back-off over within the same stall" with scenarios
     1700 carried cam bob, waited 0 ms, rides upstream at 2400
     1700 unresolved cam, stalled 1500 ms
     total: 2 received, 0 answered, 0 dropped, 2 carried, 0 repeated, 8 upstream, 1 stalled
-    """)
+
+    """
+  expect run_on(input, "-i 100 --stall-after 2 --max-interval 1000") == CommandResult { stdout }
 }
 
 test "one of two stalled streams reconnects twice, the second time on the last line"
     with scenarios {
-  events = "0 request a ann; 0 request b ann; 10 request b bob; 450 reconnect b; 600 reconnect b"
-  expect_report("--stall-after 1 --max-interval 1000", events, """
+  input = "0 request a ann\n0 request b ann\n10 request b bob\n450 reconnect b\n600 reconnect b\n"
+  stdout = """
     0 upstream a
     0 upstream b
     100 stalled a, 1 waiting
@@ -312,25 +276,29 @@ test "one of two stalled streams reconnects twice, the second time on the last l
     600 unresolved a, stalled 500 ms
     600 unresolved b, stalled 500 ms
     total: 3 received, 0 answered, 0 dropped, 3 carried, 0 repeated, 8 upstream, 2 stalled
-    """)
+
+    """
+  expect run_on(input, "-i 100 --stall-after 1 --max-interval 1000") == CommandResult { stdout }
 }
 
 test "a reconnect that nobody waits for sends nothing" with scenarios {
-  events = "0 request cam ann; 50 keyframe cam; 300 reconnect cam; 310 reconnect screen; "
-    + "320 request cam bob"
-  expect_report("", events, """
+  input = "0 request cam ann\n50 keyframe cam\n300 reconnect cam\n310 reconnect screen\n"
+    + "320 request cam bob\n"
+  stdout = """
     0 upstream cam
     50 answered cam ann, waited 50 ms
     320 upstream cam
     320 carried cam bob, waited 0 ms, rides upstream at 420
     total: 2 received, 1 answered, 0 dropped, 1 carried, 0 repeated, 2 upstream
-    """)
+
+    """
+  expect run_on(input) == CommandResult { stdout }
 }
 
 test "a sender that keeps reconnecting is asked once an interval, and still stalls" with scenarios {
-  var events = "0 request cam ann"
-  for ms in 0..=400 by 50 { events += "; {ms} reconnect cam" }
-  expect_report("--stall-after 2 --max-interval 1000", events, """
+  var input = "0 request cam ann\n"
+  for ms in 0..=400 by 50 { input += "{ms} reconnect cam\n" }
+  stdout = """
     0 upstream cam
     100 upstream cam
     200 stalled cam, 1 waiting
@@ -340,123 +308,43 @@ test "a sender that keeps reconnecting is asked once an interval, and still stal
     400 carried cam ann, waited 400 ms, rides upstream at 500
     400 unresolved cam, stalled 200 ms
     total: 1 received, 0 answered, 0 dropped, 1 carried, 0 repeated, 5 upstream, 1 stalled
-    """)
+
+    """
+  expect run_on(input, "-i 100 --stall-after 2 --max-interval 1000") == CommandResult { stdout }
 }
+
+// ---- Bad lines ----
 
 const forms = "`request STREAM VIEWER`, `keyframe STREAM`, `leave VIEWER` or `reconnect STREAM`"
 
+test "a bad line stops the replay with its number, and no totals" with scenarios {
+  expect run_on("5 request camera ann\n\n4 keyframe camera\n") == CommandResult {
+    exit_code: 1,
+    stdout: "5 upstream camera\n",
+    stderr: "throttle: line 3: the time is earlier than the one before it\n",
+  }
+
+  expect run_on("soon leave ann\n") == CommandResult {
+    exit_code: 1,
+    stderr: "throttle: line 1: expected a time in whole milliseconds, from 0 to 10^14\n",
+  }
+}
+
+test "a bad line leaves a stall with no unresolved line" with scenarios {
+  result = run_on("0 request cam ann\n150 leave bob\n?\n", "-i 100 --stall-after 1")
+  expect result.exit_code == 1
+  expect result.stdout == "0 upstream cam\n100 stalled cam, 1 waiting\n100 upstream cam\n"
+}
+
 test "a reconnect with the wrong words or an earlier time is a bad line" with scenarios {
-  with_tool(() => {
-    for (input, problem) in [
-      ("5 reconnect", "line 1: expected {forms} after the time"),
-      ("5 reconnect cam ann", "line 1: expected {forms} after the time"),
-      ("9 keyframe cam\n5 reconnect cam", "line 2: the time is earlier than the one before it"),
-      ("9 reconnect cam\n5 keyframe cam", "line 2: the time is earlier than the one before it"),
-    ] {
-      expect run_command("-i 100", input: input)
-        == CommandResult { exit_code: 1, stderr: "throttle: {problem}\n" }
-    }
-  })
-}
-
-fn warning_for(line_number: Int) -> Text {
-  "throttle: line {line_number}: warning: no line ending, so the trace may have been cut off\n"
-}
-
-// The interval is 100 ms, and the trace is read both from a file and from standard input.
-fn expect_result(input: Str, expected: CommandResult) {
-  write_file("trace", input)
-  expect run_command("-i 100 trace") == expected
-  expect run_command("-i 100", input: input) == expected
-}
-
-test "a last event with no LF is replayed, with a warning" with scenarios {
-  events = "0 request cam1 ann\n0 request cam12 bob\n50 keyframe cam1"
-  stdout = """
-    0 upstream cam1
-    0 upstream cam12
-    50 answered cam1 ann, waited 50 ms
-    50 carried cam12 bob, waited 50 ms, rides upstream at 100
-    total: 2 received, 1 answered, 0 dropped, 1 carried, 0 repeated, 2 upstream
-
-    """
-  with_tool(() => {
-    for end in ["", "\r"] {
-      expect_result(events + end, CommandResult { stdout, stderr: warning_for(3) })
-    }
-
-    for end in ["\n", "\r\n"] { expect_result(events + end, CommandResult { stdout }) }
-  })
-}
-
-test "there's no warning if the last line isn't an event, or is refused" with scenarios {
-  with_tool(() => {
-    expect_result("", CommandResult {
-      stdout: "total: 0 received, 0 answered, 0 dropped, 0 carried, 0 repeated, 0 upstream\n",
-    })
-
-    for last_line in ["# the en", "  "] {
-      expect_result("0 request cam ann\n{last_line}", CommandResult {
-        stdout: """
-          0 upstream cam
-          0 carried cam ann, waited 0 ms, rides upstream at 100
-          total: 1 received, 0 answered, 0 dropped, 1 carried, 0 repeated, 1 upstream
-
-          """,
-      })
-    }
-
-    expect_result("0 request cam ann\n50 keyfr", CommandResult {
-      exit_code: 1,
-      stdout: "0 upstream cam\n",
-      stderr: "throttle: line 2: expected {forms} after the time\n",
-    })
-  })
-}
-
-// Each event is still one when its last name is cut short.
-table Sample | text: Str             | is_event: Bool {
-  request    | "5 request cam12 bob" | true
-  keyframe   | "5 keyframe cam12"    | true
-  leave      | "5 leave bob "        | true
-  reconnect  | "5 reconnect cam12"   | true
-  comment    | "# 5 keyframe cam12"  | false
-  spaces     | " \t"                 | false
-  empty      | ""                    | false
-}
-
-type Samples = List<Sample> where it.size <= 4
-
-test "wherever a line is cut, the report is that of the whole lines, or something is said" (
-  has_byte_order_mark: Bool,
-  whole: Samples,
-  last: Sample,
-  has_cr: Bool,
-) with scenarios {
-  ending = if has_cr { "\r\n" } else { "\n" }
-  var start = if has_byte_order_mark { "\u{FEFF}" } else { "" }
-  for line in whole { start += "{line.text}{ending}" }
-  last_line = "{last.text}{ending}"
-  with_tool(() => {
-    of_whole_lines = run_command("-i 100", input: start)
-    expect of_whole_lines.exit_code == 0 and of_whole_lines.stderr == ""
-    expect run_command("-i 100", input: start + last_line).stderr == ""
-    for size in 1..last_line.size {
-      input = start + last_line.first_bytes(size)
-      result = run_command("-i 100", input: input)
-      if result.stderr == "" { expect result == of_whole_lines }
-
-      // The warning is all that a missing LF changes.
-      ended = run_command("-i 100", input: input + "\n")
-      is_warned = last.is_event and ended.exit_code == 0
-      expect result
-        == if is_warned {
-          CommandResult { ..ended, stderr: warning_for(whole.size + 1) }
-        } else {
-          ended
-        }
-    }
-  })
+  for (input, problem) in [
+    ("5 reconnect", "line 1: expected {forms} after the time"),
+    ("5 reconnect cam ann", "line 1: expected {forms} after the time"),
+    ("9 keyframe cam\n5 reconnect cam", "line 2: the time is earlier than the one before it"),
+    ("9 reconnect cam\n5 keyframe cam", "line 2: the time is earlier than the one before it"),
+  ] {
+    expect run_on(input) == CommandResult { exit_code: 1, stderr: "throttle: {problem}\n" }
+  }
 }
 
 test "a name with a special space in it is a bad line" with scenarios {
@@ -466,26 +354,141 @@ test "a name with a special space in it is a bad line" with scenarios {
     stderr: "throttle: line 2: a name has a special space in it, such as a no-break or zero-width one\n",
   }
 
-  with_tool(() => {
-    for line in [
-      "5 keyframe cam\u{A0}",
-      "5 keyframe cam\u{200B}",
-      "5 leave \u{FEFF}ann",
-      "5 request cam b\u{3000}ob",
-      "5 reconnect c\u{2060}am",
-    ] {
-      expect_result("0 request cam ann\n{line}\n", refused)
-    }
-  })
+  for line in [
+    "5 keyframe cam\u{A0}",
+    "5 keyframe cam\u{200B}",
+    "5 leave \u{FEFF}ann",
+    "5 request cam b\u{3000}ob",
+    "5 reconnect c\u{2060}am",
+  ] {
+    expect run_on("0 request cam ann\n{line}\n") == refused
+  }
 }
 
-test "a byte-order mark at the start, a comment's spaces and a name's joiners are fine"
-    with scenarios {
-  events = "\u{FEFF}# a\u{A0}call;0 request cam a\u{200C}b;5 request cam c\u{200D}d;9 keyframe cam"
-  expect_report("", events, """
+test "a trace whose lines end in CR alone isn't taken for one long comment" with scenarios {
+  expect run_on("# A short call.\r0 request camera ann\r") == CommandResult {
+    exit_code: 1,
+    stderr: "throttle: line 1: lines have to end with LF or CR LF, and not CR alone\n",
+  }
+}
+
+// ---- Traces that are cut off ----
+
+fn warning_for(line_number: Int) -> Text {
+  "throttle: line {line_number}: warning: no line ending, so the trace may have been cut off\n"
+}
+
+test "a last event with no LF is replayed, with a warning" with scenarios {
+  input = "0 request cam1 ann\n0 request cam12 bob\n50 keyframe cam1"
+  stdout = """
+    0 upstream cam1
+    0 upstream cam12
+    50 answered cam1 ann, waited 50 ms
+    50 carried cam12 bob, waited 50 ms, rides upstream at 100
+    total: 2 received, 1 answered, 0 dropped, 1 carried, 0 repeated, 2 upstream
+
+    """
+  for end in ["", "\r"] {
+    expect run_on(input + end) == CommandResult { stdout, stderr: warning_for(3) }
+  }
+
+  for end in ["\n", "\r\n"] { expect run_on(input + end) == CommandResult { stdout } }
+}
+
+test "there's no warning if the last line isn't an event, or is refused" with scenarios {
+  expect run_on("") == CommandResult {
+    stdout: "total: 0 received, 0 answered, 0 dropped, 0 carried, 0 repeated, 0 upstream\n",
+  }
+
+  stdout = """
     0 upstream cam
-    9 answered cam a\u{200C}b, waited 9 ms
-    9 answered cam c\u{200D}d, waited 4 ms
-    total: 2 received, 2 answered, 0 dropped, 0 carried, 0 repeated, 1 upstream
-    """)
+    0 carried cam ann, waited 0 ms, rides upstream at 100
+    total: 1 received, 0 answered, 0 dropped, 1 carried, 0 repeated, 1 upstream
+
+    """
+  for last_line in ["# the en", "  "] {
+    expect run_on("0 request cam ann\n{last_line}") == CommandResult { stdout }
+  }
+
+  expect run_on("0 request cam ann\n50 keyfr") == CommandResult {
+    exit_code: 1,
+    stdout: "0 upstream cam\n",
+    stderr: "throttle: line 2: expected {forms} after the time\n",
+  }
+}
+
+// ---- Drawn traces ----
+
+// N stands for a number. Each event is still one when its last name is cut short.
+table LineKind | pattern: Str             | is_event: Bool {
+  request      | "N request cam12 bobN"   | true
+  keyframe     | "N keyframe cam12"       | true
+  leave        | "N leave bob0 "          | true
+  reconnect    | "N reconnect cam12"      | true
+  comment      | "# N request cam12 bobN" | false
+  spaces       | " \t"                    | false
+  empty        | ""                       | false
+}
+
+// Numbering a trace's lines in order gives each request a later time, and a viewer of its own.
+fn LineKind.text(self, number: Int) -> Text { @pattern.replace("N", "{number}") }
+
+type FewLines = List<LineKind> where it.size <= 4
+
+table LineEnding | text: Str {
+  lf             | "\n"
+  cr_lf          | "\r\n"
+  cr             | "\r"
+}
+
+// The replay's proofs start from the entries, so this checks that none goes missing before then.
+test "every request is counted, or else the trace is refused" (
+  lines: List<(LineKind, LineEnding)>,
+  has_last_ending: Bool,
+) with scenarios {
+  var input = ""
+  for number, (kind, ending) in lines {
+    input += kind.text(number)
+    if has_last_ending or number < lines.size - 1 { input += ending.text }
+  }
+
+  requests = lines.count(((kind, _)) => kind == :request)
+  has_lone_cr = lines.any(((_, ending)) => ending == :cr)
+  result = run_on(input)
+  if has_lone_cr and result.exit_code == 1 {
+    expect not result.stdout.contains("total:")
+  } else {
+    expect result.exit_code == 0 and result.stdout.contains("total: {requests} received")
+  }
+}
+
+test "wherever a line is cut, the report is that of the whole lines, or something is said" (
+  has_byte_order_mark: Bool,
+  whole: FewLines,
+  last: LineKind,
+  has_cr: Bool,
+) with scenarios {
+  ending = if has_cr { "\r\n" } else { "\n" }
+  var start = if has_byte_order_mark { "\u{FEFF}" } else { "" }
+  for number, kind in whole { start += "{kind.text(number)}{ending}" }
+  last_line = "{last.text(whole.size)}{ending}"
+
+  of_whole_lines = run_on(start)
+  expect of_whole_lines.exit_code == 0 and of_whole_lines.stderr == ""
+  expect run_on(start + last_line).stderr == ""
+  for size in 1..last_line.size {
+    input = start + last_line.first_bytes(size)
+    result = run_on(input)
+    if result.stderr == "" { expect result == of_whole_lines }
+
+    // The warning is all that a missing LF changes.
+    ended = run_on(input + "\n")
+    is_warned = last.is_event and ended.exit_code == 0
+    expect result
+      == if is_warned {
+        CommandResult { ..ended, stderr: warning_for(whole.size + 1) }
+      } else {
+        ended
+      }
+  }
 }
