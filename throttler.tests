@@ -112,6 +112,15 @@ test "closing hands over the waiting requests, and the intervals that are still 
   }
 }
 
+test "closing doesn't make up for a missed tick" {
+  var throttler = Throttler(100ms, stall_after: 1, max_interval: 500ms)
+  expect throttler.request(camera, ann, at(0)) == :send_upstream
+  closing = throttler.close_with_stalls(at(250))
+  expect closing.handover.carried == [report(camera, ann, :carried, 250ms)]
+  expect closing.notices == []
+  expect closing.handover.last_sent[camera] == at(0) and closing.due(camera) == at(100)
+}
+
 test "a carried request has no due time if that's beyond the clock's range" {
   end = MonotonicTime.distant_future()
   var throttler = Throttler(100ms)

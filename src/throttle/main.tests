@@ -71,7 +71,35 @@ test "a reader that goes away ends the tool with 141" with scenarios {
   })
 }
 
-// ---- Names ----
+// ---- Names and times ----
+
+test "equal waits go in byte order of name" with scenarios {
+  input = "0 request cam v9\n0 request cam v10\n0 request cam é\n0 request cam Zed\n"
+    + "1 request cam Al\n7 keyframe cam\n"
+  stdout = """
+    0 upstream cam
+    7 answered cam Zed, waited 7 ms
+    7 answered cam v10, waited 7 ms
+    7 answered cam v9, waited 7 ms
+    7 answered cam é, waited 7 ms
+    7 answered cam Al, waited 6 ms
+    total: 5 received, 5 answered, 0 dropped, 0 carried, 0 repeated, 1 upstream
+
+    """
+  expect run_on(input) == CommandResult { stdout }
+}
+
+test "a time may have leading zeros, a name may be an event's word, and capitals make another name"
+    with scenarios {
+  input = "007 request request keyframe\n10 keyframe Request\n020 leave keyframe\n"
+  stdout = """
+    7 upstream request
+    20 dropped request keyframe, waited 13 ms
+    total: 1 received, 0 answered, 1 dropped, 0 carried, 0 repeated, 1 upstream
+
+    """
+  expect run_on(input) == CommandResult { stdout }
+}
 
 test "a byte-order mark at the start, a comment's spaces and a name's joiners are fine"
     with scenarios {
@@ -313,6 +341,28 @@ test "a sender that keeps reconnecting is asked once an interval, and still stal
   expect run_on(input, "-i 100 --stall-after 2 --max-interval 1000") == CommandResult { stdout }
 }
 
+test "a keyframe comes while a reconnect's request is held, and the stream stalls again"
+    with scenarios {
+  input = "0 request cam ann\n350 reconnect cam\n380 keyframe cam\n390 request cam bob\n"
+    + "520 keyframe cam\n"
+  stdout = """
+    0 upstream cam
+    100 stalled cam, 1 waiting
+    100 upstream cam
+    300 upstream cam
+    380 answered cam ann, waited 380 ms
+    380 recovered cam, stalled 280 ms
+    400 upstream cam
+    500 stalled cam, 1 waiting
+    500 upstream cam
+    520 answered cam bob, waited 130 ms
+    520 recovered cam, stalled 20 ms
+    total: 2 received, 2 answered, 0 dropped, 0 carried, 0 repeated, 5 upstream, 2 stalled
+
+    """
+  expect run_on(input, "-i 100 --stall-after 1 --max-interval 1000") == CommandResult { stdout }
+}
+
 // ---- Bad lines ----
 
 const forms = "`request STREAM VIEWER`, `keyframe STREAM`, `leave VIEWER` or `reconnect STREAM`"
@@ -344,6 +394,22 @@ test "a reconnect with the wrong words or an earlier time is a bad line" with sc
     ("9 reconnect cam\n5 keyframe cam", "line 2: the time is earlier than the one before it"),
   ] {
     expect run_on(input) == CommandResult { exit_code: 1, stderr: "throttle: {problem}\n" }
+  }
+}
+
+test "a comment needn't be UTF-8, but an event has to be printable text" with scenarios {
+  bad_lines: List<(List<u8>, Str)> = [
+    (concat(["5 leave ann", [0xff]]), "the line isn't UTF-8"),
+    (concat(["5 leave ann", [0x1b]]), "a name has a control character in it"),
+    // Two traces were joined, and the second began with a byte-order mark.
+    (concat(["\u{FEFF}5 leave ann"]), "expected a time in whole milliseconds, from 0 to 10^14"),
+  ]
+  for (line, problem) in bad_lines {
+    expect run_on(concat(["# caf", [0xff], "\n0 request cam ann\n", line, "\n"])) == CommandResult {
+      exit_code: 1,
+      stdout: "0 upstream cam\n",
+      stderr: "throttle: line 3: {problem}\n",
+    }
   }
 }
 
@@ -393,6 +459,25 @@ test "a last event with no LF is replayed, with a warning" with scenarios {
   }
 
   for end in ["\n", "\r\n"] { expect run_on(input + end) == CommandResult { stdout } }
+}
+
+test "a cut-off trace still ends its stalls, and a low maximum caps the gap after a reconnect"
+    with scenarios {
+  input = "0 request cam ann\n360 reconnect cam\n600 leave bob"
+  stdout = """
+    0 upstream cam
+    100 stalled cam, 1 waiting
+    100 upstream cam
+    250 upstream cam
+    360 upstream cam
+    510 upstream cam
+    600 carried cam ann, waited 600 ms, rides upstream at 660
+    600 unresolved cam, stalled 500 ms
+    total: 1 received, 0 answered, 0 dropped, 1 carried, 0 repeated, 5 upstream, 1 stalled
+
+    """
+  expect run_on(input, "-i 100 --stall-after 1 --max-interval 150")
+    == CommandResult { stdout, stderr: warning_for(3) }
 }
 
 test "there's no warning if the last line isn't an event, or is refused" with scenarios {
