@@ -3,17 +3,21 @@
 // request upstream.
 //
 // It reads no clock and sends nothing itself. Each call takes the current time, which must never be
-// earlier than in the call before. In claims, `s` is any stream and `v` is any viewer.
+// earlier than in the call before. In claims, `s` is any stream and `v` is any viewer, and the
+// other terms are defined in throttler_terms.stet.
 //
 // A forwarder may read `next_tick` and the counts after every call, so none of those may loop over
 // the streams or the viewers.
 
 pub module
 
+part throttler_terms
+
 import maps
 import ./ids
 import ./pacer { BackOff, Pacer, Sent, end_time }
 import ./pending
+import ./settling { emptied_streams, settle, settle_deserted }
 import ./stage { Stage, backs_off_for_stalls, stage_of }
 import ./stalls { Stalls, adds_endings, is_complete, stalled_since }
 import ./waitlist { Waitlist, after_ask, reports_each_once, times_reported }
@@ -185,7 +189,7 @@ pub fn Throttler.keyframe(edit self, stream: StreamId, now: MonotonicTime) -> Li
   claim @has_settled(old self, :recovered)
 
   @pacer.advance(now)
-  forget(edit @pacer, edit @stalls, stream, :recovered)
+  settle(edit @pacer, edit @stalls, stream, :recovered)
   @waitlist.answer(stream, now)
 }
 
@@ -208,68 +212,10 @@ pub fn Throttler.leave(edit self, viewer: ViewerId, now: MonotonicTime) -> List<
   @pacer.advance(now)
   reports = @waitlist.drop_viewer(viewer, now)
   if @stalls.stall_after is not none {
-    desert(edit @pacer, edit @stalls, emptied_streams(@waitlist, reports))
+    settle_deserted(edit @pacer, edit @stalls, emptied_streams(@waitlist, reports))
   }
 
   reports
-}
-
-// The streams of these reports that nobody waits on any more, in byte order.
-fn emptied_streams(waitlist: Waitlist, reports: [Report]) -> List<StreamId> {
-  claim every s: StreamId {
-    result.has(s) == (reports.any(report => report.stream == s) and not waitlist.streams.has(s))
-  }
-
-  reports.map(report => report.stream).filter(stream => waitlist.waiting_on(stream) == 0).sorted()
-}
-
-fn desert(edit pacer: Pacer, edit stalls: Stalls, streams: [StreamId]) {
-  proved require backs_off_for_stalls(pacer, stalls)
-  claim never panics
-  claim backs_off_for_stalls(pacer, stalls)
-  claim adds_endings(old stalls.notices, stalls.notices, :deserted, pacer.now)
-  claim every s: StreamId {
-    before = stage_of(old pacer, old stalls, s)
-    stage_of(pacer, stalls, s)
-      == if streams.has(s) { before.after_last_wait(pacer.now, pacer.interval) } else { before }
-  }
-
-  for done, stream in streams {
-    invariant every s: StreamId {
-      before = stage_of(old pacer, old stalls, s)
-      stage_of(pacer, stalls, s)
-        == if streams[..done].has(s) {
-          before.after_last_wait(pacer.now, pacer.interval)
-        } else {
-          before
-        }
-    }
-
-    forget(edit pacer, edit stalls, stream, :deserted)
-  }
-}
-
-// Nobody waits on the stream any more, which ends any stall and its back-off.
-fn forget(edit pacer: Pacer, edit stalls: Stalls, stream: StreamId, ending: StallEnding) {
-  proved require backs_off_for_stalls(pacer, stalls)
-  claim never panics
-  claim backs_off_for_stalls(pacer, stalls)
-  claim every s: StreamId {
-    before = stage_of(old pacer, old stalls, s)
-    stage_of(pacer, stalls, s)
-      == if s == stream { before.after_last_wait(pacer.now, pacer.interval) } else { before }
-  }
-
-  claim stalls.notices
-    == old stalls.notices
-      + if (old stalls.since).get(stream) is some(since) {
-        [Notice { stream, at: pacer.now, change: :ended(ending, pacer.now - since) }]
-      } else {
-        []
-      }
-
-  if stalls.since.has(stream) { pacer.end_back_off(stream) }
-  stalls.forget(stream, ending, pacer.now)
 }
 
 // A stream's sender has a new connection, which never heard the requests so far. If someone waits,
@@ -464,68 +410,4 @@ pub fn Throttler.waiting_on(self, stream: StreamId) -> Size {
   claim result == if @waitlist.streams.get(stream) is some(viewers) { viewers.size } else { 0 }
 
   @waitlist.waiting_on(stream)
-}
-
-// The rest is only for claims.
-
-internal spec fn Throttler.stage(self, stream: StreamId) -> Stage {
-  stage_of(@pacer, @stalls, stream)
-}
-
-internal spec fn Throttler.after_send(self, before: Stage, now: MonotonicTime) -> Stage {
-  before.after_send(now, @pacer.interval, @stalls.stall_after, @stalls.max_interval)
-}
-
-// A stream whose gap has ended is asked for again if someone waits, and otherwise its gap closes.
-internal spec fn Throttler.after_gap(
-  self,
-  before: Stage,
-  stream: StreamId,
-  now: MonotonicTime,
-) -> Stage {
-  if @waitlist.streams.has(stream) {
-    @after_send(before, now)
-  } else {
-    Stage { ..before, asked_at: none }
-  }
-}
-
-// The notices that are owed if these streams are asked for at `now`.
-internal spec fn Throttler.stall_notices(
-  self,
-  streams: [StreamId],
-  now: MonotonicTime,
-) -> [Notice] {
-  streams.flat_map(stream => if @stage(stream).is_about_to_stall(@stalls.stall_after) {
-    [Notice { stream, at: now, change: :stalled(@waitlist.waiting_on(stream)) }]
-  } else {
-    []
-  })
-}
-
-// Each stall that nobody waits on any more has ended in this way, and the other streams are as they
-// were.
-internal spec fn Throttler.has_settled(self, before: Throttler, ending: StallEnding) -> Bool {
-  adds_endings(before.stalls.notices, @stalls.notices, ending, @now()) and every s: StreamId {
-    @stage(s)
-      == if @waitlist.streams.has(s) {
-        before.stage(s)
-      } else {
-        before.stage(s).after_last_wait(@now(), @pacer.interval)
-      }
-  }
-}
-
-// The handover reports each waiting request once, as carried at `now`, and lists every open gap.
-internal spec fn Throttler.hands_over(self, handover: Handover, now: MonotonicTime) -> Bool {
-  Handover { carried, last_sent } = handover
-  has_each_once = every s: StreamId, v: ViewerId {
-    times_reported(carried, s, v) == if @waitlist.wait(s, v) is none { 0 } else { 1 }
-  }
-
-  has_each_once
-    and @waitlist.ended_as(carried, :carried, now)
-    and carried.size == @totals().received - @totals().answered - @totals().dropped
-    and (every report in carried { report.waited >= 0s and last_sent.has(report.stream) })
-    and last_sent == @pacer.open
 }
