@@ -73,8 +73,21 @@ pub fn Stalls.new(stall_after: StallAfter?, max_interval: Duration) -> Stalls {
   Stalls { stall_after, max_interval }
 }
 
-// Counts an upstream request, and stalls its stream if enough have gone unanswered before it.
-pub fn Stalls.count_send(edit self, stream: StreamId, waiting: Size, now: MonotonicTime) {
+// Counts the upstream request that's sent for a stream's only waiting viewer, as it begins to wait.
+pub fn Stalls.count_first_send(edit self, stream: StreamId) {
+  proved require (@sends.get(stream) else 0) == 0
+  claim every s: StreamId {
+    @sends.get(s) == if s == stream and @stall_after is not none { 1 } else { (old @sends).get(s) }
+  }
+
+  claim identical(@since, old @since) and @notices == old @notices
+
+  if @stall_after is not none { @sends[stream] = 1 }
+}
+
+// Counts an upstream request that's sent at the end of a gap. If enough have gone unanswered before
+// it, the stream stalls, and the notice says that `waiting` viewers wait.
+pub fn Stalls.count_resend(edit self, stream: StreamId, waiting: Size, now: MonotonicTime) {
   spec before = (old @sends).get(stream) else 0
   spec is_counted = (old @stall_after) is some(enough) and before < enough
   spec does_stall =

@@ -167,7 +167,9 @@ pub fn Throttler.request(
   @pacer.advance(now)
   @waitlist.add(stream, viewer, now)
   if not @pacer.try_send(stream) { return :held }
-  @stalls.count_send(stream, 1, now)
+
+  // With no gap open, nobody else was waiting, so this request starts the count and can't stall.
+  @stalls.count_first_send(stream)
   :send_upstream
 }
 
@@ -258,6 +260,8 @@ pub fn Throttler.reconnect(edit self, stream: StreamId, now: MonotonicTime) -> V
   // Only a stalled stream has a gap that can be cut short.
   if not @stalls.since.has(stream) { return :held }
   @pacer.end_back_off(stream)
+
+  // This request isn't counted toward a stall, since the stream has already stalled.
   first_back_off = @stalls.back_off(stream, @pacer.interval)
   if @pacer.try_send(stream, first_back_off) { :send_upstream } else { :held }
 }
@@ -327,7 +331,10 @@ pub fn Throttler.tick(edit self, now: MonotonicTime) -> List<StreamId> {
 
     waiting = @waitlist.waiting_on(stream)
     if waiting == 0 { continue }
-    @stalls.count_send(stream, waiting, now)
+
+    // The gap is closed, so the request is sure to go. It's counted first because that may stall
+    // the stream, which decides how long the next gap is.
+    @stalls.count_resend(stream, waiting, now)
     if @pacer.try_send(stream, @stalls.back_off(stream, last_gap)) { resend.push(stream) }
   }
 
