@@ -1,7 +1,8 @@
 // Keeps each stream's upstream requests at least one interval apart.
 //
 // Sending a request opens a gap for its stream, and no other can be sent until that has been
-// closed. A gap is one interval long, unless the request backs off.
+// closed. A gap is either fixed, at one interval, or flexible. A flexible one may be longer, and
+// can be cut short, so the throttler opens those for a stalled stream's back-off.
 import ./ids { StreamId }
 import ./timetable { Slot, Timetable }
 
@@ -10,15 +11,16 @@ pub type Interval = Duration where it > 0s
 // An upstream request.
 pub data Sent { stream: StreamId, at: MonotonicTime }
 
-// A gap that was opened with a back-off. It keeps its turn, to find its slot in the timetable.
-pub data BackOff { length: Duration, turn: Size }
+// A gap stays flexible until it's closed, even once it's been cut short. It keeps its turn, to find
+// its slot in the timetable.
+pub data FlexibleGap { length: Duration, turn: Size }
 
 pub type Pacer {
   pub readonly interval: Interval,
   pub readonly now: MonotonicTime = MonotonicTime.distant_past(),
   // When each open gap began.
   pub readonly open: Map<StreamId, MonotonicTime> = Map(),
-  pub readonly back_offs: Map<StreamId, BackOff> = Map(),
+  pub readonly flexible: Map<StreamId, FlexibleGap> = Map(),
   // The open gaps, in order.
   timetable: Timetable = Timetable(),
   // How many gaps have been opened at `now`.
@@ -30,7 +32,7 @@ pub type Pacer {
 
   // Each open gap began with a request.
   claim every stream, began in @open { @history.has(Sent { stream, at: began }) and began <= @now }
-  claim every stream, back_off in @back_offs { @open.has(stream) and back_off.length >= @interval }
+  claim every stream, gap in @flexible { @open.has(stream) and gap.length >= @interval }
 
   // A stream is only forgotten once its last request is a whole interval old.
   claim every sent in @history {
@@ -49,13 +51,13 @@ pub type Pacer {
   claim every slot: Slot {
     if @timetable.has(slot) {
       @open.get(slot.stream) == slot.began
-        and slot.end == end_of(slot.began, @gap(slot.stream))
-        and @timetable.has_fixed(slot) == not @back_offs.has(slot.stream)
+        and slot.end == end_in_micros(slot.began, @gap(slot.stream))
+        and @timetable.has_fixed(slot) == not @flexible.has(slot.stream)
     }
   }
 
   claim every slot: Slot {
-    if @timetable.has_flexible(slot) { @back_offs.get(slot.stream)?.turn == slot.turn }
+    if @timetable.has_flexible(slot) { @flexible.get(slot.stream)?.turn == slot.turn }
   }
 
   // So this count can't overflow.
@@ -63,16 +65,19 @@ pub type Pacer {
 
 // The length of the stream's open gap.
 pub fn Pacer.gap(self, stream: StreamId) -> Duration {
-  @back_offs.get(stream)?.length else @interval
+  @flexible.get(stream)?.length else @interval
 }
 
 // When a gap ends, or none if there's no such time on the clock.
 pub fn end_time(began: MonotonicTime, length: Duration) -> MonotonicTime? {
-  time_of(end_of(began, length))
+  time_of(end_in_micros(began, length))
 }
 
 fn micros_of(time: MonotonicTime) -> Int { (time - MonotonicTime.distant_past()).micros() }
-fn end_of(began: MonotonicTime, length: Duration) -> Int { micros_of(began) + length.micros() }
+
+fn end_in_micros(began: MonotonicTime, length: Duration) -> Int {
+  micros_of(began) + length.micros()
+}
 
 fn time_of(micros: Int) -> MonotonicTime? {
   // The sum would clamp to an earlier time.
@@ -93,7 +98,7 @@ pub spec fn is_spaced(history: [Sent], interval: Duration) -> Bool {
 
 pub spec fn Pacer.is_same_for(self, before: Pacer, stream: StreamId) -> Bool {
   @open.get(stream) == before.open.get(stream)
-    and @back_offs.get(stream) == before.back_offs.get(stream)
+    and @flexible.get(stream) == before.flexible.get(stream)
 }
 
 // How many gaps have ended, and are yet to be closed.
@@ -120,16 +125,16 @@ pub fn Pacer.advance(edit self, now: MonotonicTime) {
 }
 
 // Returns whether a request for this stream may go upstream now, and if so opens its gap. That's
-// `back_off` long, or else one interval.
-pub fn Pacer.try_send(edit self, stream: StreamId, back_off: Duration? = none) -> Bool {
-  proved require (back_off else @interval) >= @interval
+// a flexible one if it's given a length, and otherwise a fixed one.
+pub fn Pacer.try_send(edit self, stream: StreamId, flexible_length: Duration? = none) -> Bool {
+  proved require (flexible_length else @interval) >= @interval
   claim never panics
   claim result == not (old @open).has(stream)
   claim @history == if result { old @history + [Sent { stream, at: @now }] } else { old @history }
   claim @ended_count() == old @ended_count()
   claim every s: StreamId {
     if result and s == stream {
-      @open.get(s) == @now and @back_offs.get(s)?.length == back_off
+      @open.get(s) == @now and @flexible.get(s)?.length == flexible_length
     } else {
       @is_same_for(old self, s)
     }
@@ -137,9 +142,15 @@ pub fn Pacer.try_send(edit self, stream: StreamId, back_off: Duration? = none) -
 
   if @open.has(stream) { return false }
   @open[stream] = @now
-  slot = Slot { end: end_of(@now, back_off else @interval), began: @now, turn: @turns, stream }
-  if back_off is some(length) {
-    @back_offs[stream] = BackOff { length, turn: @turns }
+  slot = Slot {
+    end: end_in_micros(@now, flexible_length else @interval),
+    began: @now,
+    turn: @turns,
+    stream,
+  }
+
+  if flexible_length is some(length) {
+    @flexible[stream] = FlexibleGap { length, turn: @turns }
     @timetable.add_flexible(slot)
   } else {
     @timetable.add_fixed(slot)
@@ -150,9 +161,9 @@ pub fn Pacer.try_send(edit self, stream: StreamId, back_off: Duration? = none) -
   true
 }
 
-// Cuts a back-off's gap down to one interval, and closes it if that's already over.
-pub fn Pacer.end_back_off(edit self, stream: StreamId) {
-  proved require @back_offs.has(stream)
+// Cuts a flexible gap down to one interval, and closes it if that's already over.
+pub fn Pacer.cut_short(edit self, stream: StreamId) {
+  proved require @flexible.has(stream)
   claim never panics
   claim @gap(stream) == @interval
   claim @open.get(stream)
@@ -160,15 +171,15 @@ pub fn Pacer.end_back_off(edit self, stream: StreamId) {
   claim every s: StreamId { s == stream or @is_same_for(old self, s) }
 
   began = @open[stream]
-  BackOff { length, turn } = @back_offs[stream]
-  slot = Slot { end: end_of(began, length), began, turn, stream }
+  FlexibleGap { length, turn } = @flexible[stream]
+  slot = Slot { end: end_in_micros(began, length), began, turn, stream }
   @timetable.remove_flexible(slot)
   if @now - began >= @interval {
     @open.swap_remove(stream)
-    @back_offs.swap_remove(stream)
+    @flexible.swap_remove(stream)
   } else {
-    @back_offs[stream].length = @interval
-    @timetable.add_flexible(Slot { ..slot, end: end_of(began, @interval) })
+    @flexible[stream].length = @interval
+    @timetable.add_flexible(Slot { ..slot, end: end_in_micros(began, @interval) })
   }
 }
 
@@ -195,7 +206,7 @@ pub fn Pacer.close_ended(edit self) -> (StreamId, Duration)? {
   }
 
   @open.swap_remove(slot.stream)
-  length = @back_offs.swap_remove(slot.stream)?.length else @interval
+  length = @flexible.swap_remove(slot.stream)?.length else @interval
   (slot.stream, length)
 }
 

@@ -37,9 +37,9 @@ test "an interval isn't cut short by the end of the clock's range" {
   expect pacer.close_ended() is none
 }
 
-test "a back-off's gap ends after later ones that are shorter" {
+test "a flexible gap ends after later ones that are shorter" {
   var pacer = Pacer(100ms)
-  expect pacer.try_send(screen, back_off: 400ms)
+  expect pacer.try_send(screen, flexible_length: 400ms)
   expect pacer.try_send(camera)
   expect pacer.next_end() == at(100)
 
@@ -52,28 +52,28 @@ test "a back-off's gap ends after later ones that are shorter" {
 
 test "gaps that end together close in the order in which they were opened" {
   var pacer = Pacer(100ms)
-  expect pacer.try_send(StreamId("z"), back_off: 200ms)
+  expect pacer.try_send(StreamId("z"), flexible_length: 200ms)
   pacer.advance(at(100))
   expect pacer.try_send(StreamId("y"))
-  expect pacer.try_send(StreamId("x"), back_off: 800ms)
+  expect pacer.try_send(StreamId("x"), flexible_length: 800ms)
   expect pacer.try_send(StreamId("w"))
-  pacer.end_back_off(StreamId("x"))
+  pacer.cut_short(StreamId("x"))
 
   pacer.advance(at(200))
   for name in ["z", "y", "x", "w"] { expect pacer.close_ended()?.0 == StreamId(name) }
 }
 
-test "ending a back-off leaves what remains of one interval, to the microsecond" {
+test "cutting a gap short leaves what remains of one interval, to the microsecond" {
   var pacer = Pacer(100ms)
-  expect pacer.try_send(camera, back_off: 400ms)
-  expect pacer.try_send(screen, back_off: 400ms)
+  expect pacer.try_send(camera, flexible_length: 400ms)
+  expect pacer.try_send(screen, flexible_length: 400ms)
 
   pacer.advance(at(100) - 1us)
-  pacer.end_back_off(camera)
+  pacer.cut_short(camera)
   expect not pacer.try_send(camera)
   expect pacer.next_end() == at(100)
 
   pacer.advance(at(100))
-  pacer.end_back_off(screen)
+  pacer.cut_short(screen)
   expect pacer.try_send(screen)
 }

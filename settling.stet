@@ -28,7 +28,7 @@ pub fn settle(edit pacer: Pacer, edit stalls: Stalls, stream: StreamId, ending: 
         []
       }
 
-  if stalls.since.has(stream) { pacer.end_back_off(stream) }
+  if stalls.since.has(stream) { pacer.cut_short(stream) }
   stalls.forget(stream, ending, pacer.now)
 }
 

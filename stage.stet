@@ -20,12 +20,12 @@ pub spec fn stage_of(pacer: Pacer, stalls: Stalls, stream: StreamId) -> Stage {
   }
 }
 
-// Each stalled stream has a back-off, which is no longer than the maximum. Any other stream's gap
-// is one interval.
+// Each stalled stream has a flexible gap, which is no longer than the maximum. Any other stream's
+// gap is one interval.
 pub spec fn backs_off_for_stalls(pacer: Pacer, stalls: Stalls) -> Bool {
   every s: StreamId {
     if stalls.since.has(s) {
-      pacer.back_offs.has(s) and pacer.gap(s) <= stalls.max_interval
+      pacer.flexible.has(s) and pacer.gap(s) <= stalls.max_interval
     } else {
       pacer.gap(s) == pacer.interval
     }

@@ -15,7 +15,7 @@ part throttler_terms
 
 import maps
 import ./ids
-import ./pacer { BackOff, Pacer, Sent, end_time }
+import ./pacer { FlexibleGap, Pacer, Sent, end_time }
 import ./pending
 import ./settling { emptied_streams, settle, settle_deserted }
 import ./stage { Stage, backs_off_for_stalls, stage_of }
@@ -91,14 +91,14 @@ pub type Closing {
   // The notices that hadn't been taken, and then one for each stall that's left unresolved.
   pub notices: List<Notice>,
   interval: Interval,
-  back_offs: Map<StreamId, BackOff>,
+  flexible: Map<StreamId, FlexibleGap>,
 }
 
 // When a stream in `handover.last_sent`, such as a carried request's, is next due upstream. It's
 // none for any other stream, or if the time is beyond the clock's range.
 pub fn Closing.due(self, stream: StreamId) -> MonotonicTime? {
   began = try @handover.last_sent.get(stream)
-  end_time(began, @back_offs.get(stream)?.length else @interval)
+  end_time(began, @flexible.get(stream)?.length else @interval)
 }
 
 // `stall_after` turns stalls on. A stream then stalls if someone still waits on it at the end of an
@@ -259,7 +259,7 @@ pub fn Throttler.reconnect(edit self, stream: StreamId, now: MonotonicTime) -> V
 
   // Only a stalled stream has a gap that can be cut short.
   if not @stalls.since.has(stream) { return :held }
-  @pacer.end_back_off(stream)
+  @pacer.cut_short(stream)
 
   // This request isn't counted toward a stall, since the stream has already stalled.
   first_back_off = @stalls.back_off(stream, @pacer.interval)
@@ -396,7 +396,7 @@ pub fn Throttler.close_with_stalls(take self, now: MonotonicTime) -> Closing {
     handover: Handover { carried: waitlist.close(now), last_sent: pacer.open },
     notices: stalls.close(now),
     interval: pacer.interval,
-    back_offs: pacer.back_offs,
+    flexible: pacer.flexible,
   }
 }
 

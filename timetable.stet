@@ -1,8 +1,8 @@
 // The open gaps, in the order in which they end.
 //
-// Most gaps are one interval long, so they end in the order in which they were opened, and a plain
-// queue holds them. Only those whose length can vary pay for a heap. A SortedMap would be simpler,
-// but its `put` can't be proved not to panic.
+// Most gaps are fixed at one interval, so they end in the order in which they were opened, and a
+// plain queue holds them. Only the flexible ones pay for a heap. A SortedMap would be simpler, but
+// its `put` can't be proved not to panic.
 import ./ids { StreamId }
 
 // Slots are ordered field by field, so those that end together go in the order that they began in.

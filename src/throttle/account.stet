@@ -124,8 +124,7 @@ pub spec fn has_every_ask(lines: [Line], entries: [Entry]) -> Bool {
   }
 }
 
-// The time of the last event.
-pub spec fn end_of(entries: [Entry]) -> MonotonicTime {
+pub spec fn last_event_time(entries: [Entry]) -> MonotonicTime {
   if entries.last() is some(last) { origin + last.at * 1ms } else { origin }
 }
 

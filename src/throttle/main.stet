@@ -40,7 +40,7 @@ spec fn entries_read() -> [trace.Entry] {
 }
 
 spec fn is_at_last_event(replay: Replay) -> Bool {
-  replay.throttler.now() == account.end_of(replay.played)
+  replay.throttler.now() == account.last_event_time(replay.played)
 }
 
 // The last line that was read is an event with no LF.
@@ -110,7 +110,7 @@ fn replay_trace(options: Options) -> Transcript {
         entries_read(),
         options.interval * 1ms,
         (options.max_interval else options.interval) * 1ms,
-        account.end_of(entries_read()),
+        account.last_event_time(entries_read()),
       )
   }
 
