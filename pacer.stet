@@ -15,12 +15,23 @@ pub data Sent { stream: StreamId, at: MonotonicTime }
 // its slot in the timetable.
 pub data FlexibleGap { length: Duration, turn: Size }
 
+// How long each stream's gap is. This outlives the pacer, to say when a carried request is due.
+pub data GapLengths { interval: Interval, flexible: Map<StreamId, FlexibleGap> = Map() }
+
+pub fn GapLengths.of(self, stream: StreamId) -> Duration { @length(@flexible.get(stream)) }
+
+// Forgets a gap that's being closed, and returns its length.
+fn GapLengths.remove(edit self, stream: StreamId) -> Duration {
+  @length(@flexible.swap_remove(stream))
+}
+
+fn GapLengths.length(self, flexible: FlexibleGap?) -> Duration { flexible?.length else @interval }
+
 pub type Pacer {
-  pub readonly interval: Interval,
+  pub readonly lengths: GapLengths,
   pub readonly now: MonotonicTime = MonotonicTime.distant_past(),
   // When each open gap began.
   pub readonly open: Map<StreamId, MonotonicTime> = Map(),
-  pub readonly flexible: Map<StreamId, FlexibleGap> = Map(),
   // The open gaps, in order.
   timetable: Timetable = Timetable(),
   // How many gaps have been opened at `now`.
@@ -28,18 +39,18 @@ pub type Pacer {
   // Every request that was ever allowed.
   pub readonly history: ProofOnly<List<Sent>> = proof_only([]),
 }
-  claim is_spaced(@history, @interval)
+  claim is_spaced(@history, @interval())
 
   // Each open gap began with a request.
   claim every stream, began in @open { @history.has(Sent { stream, at: began }) and began <= @now }
-  claim every stream, gap in @flexible { @open.has(stream) and gap.length >= @interval }
+  claim every stream, gap in @lengths.flexible { @open.has(stream) and gap.length >= @interval() }
 
   // A stream is only forgotten once its last request is a whole interval old.
   claim every sent in @history {
     if @open.get(sent.stream) is some(began) {
       sent.at <= began
     } else {
-      @now - sent.at >= @interval
+      @now - sent.at >= @interval()
     }
   }
 
@@ -52,21 +63,18 @@ pub type Pacer {
     if @timetable.has(slot) {
       @open.get(slot.stream) == slot.began
         and slot.end == end_in_micros(slot.began, @gap(slot.stream))
-        and @timetable.has_fixed(slot) == not @flexible.has(slot.stream)
+        and @timetable.has_fixed(slot) == not @lengths.flexible.has(slot.stream)
     }
   }
 
   claim every slot: Slot {
-    if @timetable.has_flexible(slot) { @flexible.get(slot.stream)?.turn == slot.turn }
+    if @timetable.has_flexible(slot) { @lengths.flexible.get(slot.stream)?.turn == slot.turn }
   }
 
   // So this count can't overflow.
   claim @turns <= @open.count((_, began) => began == @now)
 
-// The length of the stream's open gap.
-pub fn Pacer.gap(self, stream: StreamId) -> Duration {
-  @flexible.get(stream)?.length else @interval
-}
+pub fn Pacer.interval(self) -> Interval { @lengths.interval }
 
 // When a gap ends, or none if there's no such time on the clock.
 pub fn end_time(began: MonotonicTime, length: Duration) -> MonotonicTime? {
@@ -85,6 +93,11 @@ fn time_of(micros: Int) -> MonotonicTime? {
   MonotonicTime.distant_past() + micros * 1us
 }
 
+// The length of the stream's open gap. Claims check GapLengths by this, so it's stated apart.
+pub spec fn Pacer.gap(self, stream: StreamId) -> Duration {
+  if @lengths.flexible.get(stream) is some(gap) { gap.length } else { @interval() }
+}
+
 // No two requests for the same stream are less than one interval apart.
 pub spec fn is_spaced(history: [Sent], interval: Duration) -> Bool {
   every later in 0..history.size {
@@ -98,7 +111,7 @@ pub spec fn is_spaced(history: [Sent], interval: Duration) -> Bool {
 
 pub spec fn Pacer.is_same_for(self, before: Pacer, stream: StreamId) -> Bool {
   @open.get(stream) == before.open.get(stream)
-    and @flexible.get(stream) == before.flexible.get(stream)
+    and @lengths.flexible.get(stream) == before.lengths.flexible.get(stream)
 }
 
 // How many gaps have ended, and are yet to be closed.
@@ -115,7 +128,7 @@ pub spec fn Pacer.ends_next_at(self, end: MonotonicTime?) -> Bool {
   }
 }
 
-pub fn Pacer.new(interval: Interval) -> Pacer { Pacer { interval } }
+pub fn Pacer.new(interval: Interval) -> Pacer { Pacer { lengths: GapLengths { interval } } }
 
 pub fn Pacer.advance(edit self, now: MonotonicTime) {
   require now >= @now
@@ -127,14 +140,14 @@ pub fn Pacer.advance(edit self, now: MonotonicTime) {
 // Returns whether a request for this stream may go upstream now, and if so opens its gap. That's
 // a flexible one if it's given a length, and otherwise a fixed one.
 pub fn Pacer.try_send(edit self, stream: StreamId, flexible_length: Duration? = none) -> Bool {
-  proved require (flexible_length else @interval) >= @interval
+  proved require (flexible_length else @interval()) >= @interval()
   claim never panics
   claim result == not (old @open).has(stream)
   claim @history == if result { old @history + [Sent { stream, at: @now }] } else { old @history }
   claim @ended_count() == old @ended_count()
   claim every s: StreamId {
     if result and s == stream {
-      @open.get(s) == @now and @flexible.get(s)?.length == flexible_length
+      @open.get(s) == @now and @lengths.flexible.get(s)?.length == flexible_length
     } else {
       @is_same_for(old self, s)
     }
@@ -143,14 +156,14 @@ pub fn Pacer.try_send(edit self, stream: StreamId, flexible_length: Duration? = 
   if @open.has(stream) { return false }
   @open[stream] = @now
   slot = Slot {
-    end: end_in_micros(@now, flexible_length else @interval),
+    end: end_in_micros(@now, flexible_length else @interval()),
     began: @now,
     turn: @turns,
     stream,
   }
 
   if flexible_length is some(length) {
-    @flexible[stream] = FlexibleGap { length, turn: @turns }
+    @lengths.flexible[stream] = FlexibleGap { length, turn: @turns }
     @timetable.add_flexible(slot)
   } else {
     @timetable.add_fixed(slot)
@@ -163,23 +176,23 @@ pub fn Pacer.try_send(edit self, stream: StreamId, flexible_length: Duration? = 
 
 // Cuts a flexible gap down to one interval, and closes it if that's already over.
 pub fn Pacer.cut_short(edit self, stream: StreamId) {
-  proved require @flexible.has(stream)
+  proved require @lengths.flexible.has(stream)
   claim never panics
-  claim @gap(stream) == @interval
+  claim @gap(stream) == @interval()
   claim @open.get(stream)
-    == if @now - old @open[stream] >= @interval { none } else { old @open.get(stream) }
+    == if @now - old @open[stream] >= @interval() { none } else { old @open.get(stream) }
   claim every s: StreamId { s == stream or @is_same_for(old self, s) }
 
   began = @open[stream]
-  FlexibleGap { length, turn } = @flexible[stream]
+  FlexibleGap { length, turn } = @lengths.flexible[stream]
   slot = Slot { end: end_in_micros(began, length), began, turn, stream }
   @timetable.remove_flexible(slot)
-  if @now - began >= @interval {
+  if @now - began >= @interval() {
     @open.swap_remove(stream)
-    @flexible.swap_remove(stream)
+    @lengths.flexible.swap_remove(stream)
   } else {
-    @flexible[stream].length = @interval
-    @timetable.add_flexible(Slot { ..slot, end: end_in_micros(began, @interval) })
+    @lengths.flexible[stream].length = @interval()
+    @timetable.add_flexible(Slot { ..slot, end: end_in_micros(began, @interval()) })
   }
 }
 
@@ -206,7 +219,7 @@ pub fn Pacer.close_ended(edit self) -> (StreamId, Duration)? {
   }
 
   @open.swap_remove(slot.stream)
-  length = @flexible.swap_remove(slot.stream)?.length else @interval
+  length = @lengths.remove(slot.stream)
   (slot.stream, length)
 }
 

@@ -17,7 +17,7 @@ pub fn settle(edit pacer: Pacer, edit stalls: Stalls, stream: StreamId, ending: 
   claim every s: StreamId {
     before = stage_of(old pacer, old stalls, s)
     stage_of(pacer, stalls, s)
-      == if s == stream { before.after_last_wait(pacer.now, pacer.interval) } else { before }
+      == if s == stream { before.after_last_wait(pacer.now, pacer.interval()) } else { before }
   }
 
   claim stalls.notices
@@ -41,7 +41,7 @@ pub fn settle_deserted(edit pacer: Pacer, edit stalls: Stalls, streams: [StreamI
   claim every s: StreamId {
     before = stage_of(old pacer, old stalls, s)
     stage_of(pacer, stalls, s)
-      == if streams.has(s) { before.after_last_wait(pacer.now, pacer.interval) } else { before }
+      == if streams.has(s) { before.after_last_wait(pacer.now, pacer.interval()) } else { before }
   }
 
   for done, stream in streams {
@@ -49,7 +49,7 @@ pub fn settle_deserted(edit pacer: Pacer, edit stalls: Stalls, streams: [StreamI
       before = stage_of(old pacer, old stalls, s)
       stage_of(pacer, stalls, s)
         == if streams[..done].has(s) {
-          before.after_last_wait(pacer.now, pacer.interval)
+          before.after_last_wait(pacer.now, pacer.interval())
         } else {
           before
         }

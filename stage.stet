@@ -25,9 +25,9 @@ pub spec fn stage_of(pacer: Pacer, stalls: Stalls, stream: StreamId) -> Stage {
 pub spec fn backs_off_for_stalls(pacer: Pacer, stalls: Stalls) -> Bool {
   every s: StreamId {
     if stalls.since.has(s) {
-      pacer.flexible.has(s) and pacer.gap(s) <= stalls.max_interval
+      pacer.lengths.flexible.has(s) and pacer.gap(s) <= stalls.max_interval
     } else {
-      pacer.gap(s) == pacer.interval
+      pacer.gap(s) == pacer.interval()
     }
   }
 }

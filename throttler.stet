@@ -15,7 +15,7 @@ part throttler_terms
 
 import maps
 import ./ids
-import ./pacer { FlexibleGap, Pacer, Sent, end_time }
+import ./pacer { GapLengths, Pacer, Sent, end_time }
 import ./pending
 import ./settling { emptied_streams, settle, settle_deserted }
 import ./stage { Stage, backs_off_for_stalls, stage_of }
@@ -57,9 +57,9 @@ pub type Throttler {
   }
   claim every s, since in @stalls.since { @waitlist.streams.has(s) and since <= @pacer.now }
 
-  claim @stalls.max_interval >= @pacer.interval and backs_off_for_stalls(@pacer, @stalls)
+  claim @stalls.max_interval >= @pacer.interval() and backs_off_for_stalls(@pacer, @stalls)
 
-  claim every method { @pacer.interval == old @pacer.interval }
+  claim every method { @pacer.interval() == old @pacer.interval() }
   claim every method {
     @stalls.stall_after == old @stalls.stall_after
       and @stalls.max_interval == old @stalls.max_interval
@@ -90,15 +90,14 @@ pub type Closing {
   pub handover: Handover,
   // The notices that hadn't been taken, and then one for each stall that's left unresolved.
   pub notices: List<Notice>,
-  interval: Interval,
-  flexible: Map<StreamId, FlexibleGap>,
+  gap_lengths: GapLengths,
 }
 
 // When a stream in `handover.last_sent`, such as a carried request's, is next due upstream. It's
 // none for any other stream, or if the time is beyond the clock's range.
 pub fn Closing.due(self, stream: StreamId) -> MonotonicTime? {
   began = try @handover.last_sent.get(stream)
-  end_time(began, @flexible.get(stream)?.length else @interval)
+  end_time(began, @gap_lengths.of(stream))
 }
 
 // `stall_after` turns stalls on. A stream then stalls if someone still waits on it at the end of an
@@ -113,7 +112,7 @@ pub fn Throttler.new(
     stall_after is not none and interval <= longest <= max_interval_limit
   }
 
-  claim result.pacer.interval == interval and result.pacer.history == []
+  claim result.pacer.interval() == interval and result.pacer.history == []
   claim result.waitlist.streams.is_empty() and result.totals() == Totals {}
   claim result.stalls.stall_after == stall_after
   claim result.stalls.max_interval == (max_interval else interval)
@@ -228,7 +227,7 @@ pub fn Throttler.reconnect(edit self, stream: StreamId, now: MonotonicTime) -> V
   claim never panics
   claim @now() == now
   claim (result == :send_upstream)
-    == (old @is_stalled(stream) and now - old @pacer.open[stream] >= @pacer.interval)
+    == (old @is_stalled(stream) and now - old @pacer.open[stream] >= @pacer.interval())
   claim @pacer.history == match result {
     :send_upstream => old @pacer.history + [Sent { stream, at: now }]
     :held => old @pacer.history
@@ -238,7 +237,7 @@ pub fn Throttler.reconnect(edit self, stream: StreamId, now: MonotonicTime) -> V
     before = (old self).stage(s)
     @stage(s)
       == if s == stream {
-        before.after_reconnect(now, @pacer.interval, @stalls.max_interval)
+        before.after_reconnect(now, @pacer.interval(), @stalls.max_interval)
       } else {
         before
       }
@@ -247,7 +246,7 @@ pub fn Throttler.reconnect(edit self, stream: StreamId, now: MonotonicTime) -> V
   // No viewer is left waiting for more than an interval before the new connection is asked, and
   // no sender is bothered for nobody.
   claim if @waiting_on(stream) > 0 {
-    result == :send_upstream or @stage(stream).is_due_within(@pacer.interval, now)
+    result == :send_upstream or @stage(stream).is_due_within(@pacer.interval(), now)
   } else {
     result == :held
   }
@@ -262,7 +261,7 @@ pub fn Throttler.reconnect(edit self, stream: StreamId, now: MonotonicTime) -> V
   @pacer.cut_short(stream)
 
   // This request isn't counted toward a stall, since the stream has already stalled.
-  first_back_off = @stalls.back_off(stream, @pacer.interval)
+  first_back_off = @stalls.back_off(stream, @pacer.interval())
   if @pacer.try_send(stream, first_back_off) { :send_upstream } else { :held }
 }
 
@@ -286,7 +285,7 @@ pub fn Throttler.tick(edit self, now: MonotonicTime) -> List<StreamId> {
 
   // Nobody waits unheard, and no sender is bothered for nobody.
   claim every stream, _ in @waitlist.streams {
-    limit = if @is_stalled(stream) { @stalls.max_interval } else { @pacer.interval }
+    limit = if @is_stalled(stream) { @stalls.max_interval } else { @pacer.interval() }
     @pacer.history.any(sent => sent.stream == stream and now - sent.at < limit)
   }
 
@@ -395,8 +394,7 @@ pub fn Throttler.close_with_stalls(take self, now: MonotonicTime) -> Closing {
   Closing {
     handover: Handover { carried: waitlist.close(now), last_sent: pacer.open },
     notices: stalls.close(now),
-    interval: pacer.interval,
-    flexible: pacer.flexible,
+    gap_lengths: pacer.lengths,
   }
 }
 

@@ -6,7 +6,7 @@ internal spec fn Throttler.stage(self, stream: StreamId) -> Stage {
 }
 
 internal spec fn Throttler.after_send(self, before: Stage, now: MonotonicTime) -> Stage {
-  before.after_send(now, @pacer.interval, @stalls.stall_after, @stalls.max_interval)
+  before.after_send(now, @pacer.interval(), @stalls.stall_after, @stalls.max_interval)
 }
 
 // A stream whose gap has ended is asked for again if someone waits, and otherwise its gap closes.
@@ -44,7 +44,7 @@ internal spec fn Throttler.has_settled(self, before: Throttler, ending: StallEnd
       == if @waitlist.streams.has(s) {
         before.stage(s)
       } else {
-        before.stage(s).after_last_wait(@now(), @pacer.interval)
+        before.stage(s).after_last_wait(@now(), @pacer.interval())
       }
   }
 }

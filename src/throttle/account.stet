@@ -149,7 +149,7 @@ pub proof fn gap_ends_are_later(lines: [Line], pacer: Pacer, longest: Duration) 
     pacer.gap(s) - (pacer.now - began) >= 1ms and pacer.gap(s) <= longest
   }
 
-  claim rides_after(lines, pacer.now, pacer.interval, longest)
+  claim rides_after(lines, pacer.now, pacer.interval(), longest)
 }
 
 // Printing lines that hold no reports leaves the reports that were added as they were.

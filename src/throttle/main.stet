@@ -68,7 +68,7 @@ fn play_line(edit replay: Replay, line: [u8]) -> Bool {
 // line if that may have been cut off.
 fn play_lines(edit replay: Replay, take input: io.Reader) -> Size? {
   claim has_printed(old replay.lines(), replay.lines())
-  claim replay.throttler.pacer.interval == old replay.throttler.pacer.interval
+  claim replay.throttler.pacer.interval() == old replay.throttler.pacer.interval()
   claim replay.throttler.stalls.max_interval == old replay.throttler.stalls.max_interval
   claim if succeeds {
     trace.parse_line never failed and replay.played == old replay.played + entries_read()

@@ -52,12 +52,14 @@ pub type Replay {
   claim every line in @transcript.lines { line is :upstream(_) | :ended(_) | :notice(_) }
 
   // Every time is one that a trace could have, so printing it loses nothing, and no sum clamps.
-  claim fits_a_trace(@throttler.pacer.interval) and fits_a_trace(@throttler.now() - origin)
+  claim fits_a_trace(@throttler.pacer.interval()) and fits_a_trace(@throttler.now() - origin)
   claim every _, began in @throttler.pacer.open { fits_a_trace(began - origin) }
   claim fits_a_trace(@throttler.stalls.max_interval)
   claim every s: StreamId { fits_a_trace(@throttler.pacer.gap(s)) }
 
-  claim every method { @throttler.pacer.interval == old @throttler.pacer.interval }
+  claim every method {
+    @throttler.pacer.interval() == old @throttler.pacer.interval()
+  }
   claim every method {
     @throttler.stalls.max_interval == old @throttler.stalls.max_interval
   }
@@ -78,7 +80,7 @@ pub fn Replay.new(
   }
 
   claim result.lines() == [] and result.played == []
-  claim result.throttler.pacer.interval == interval_ms * 1ms
+  claim result.throttler.pacer.interval() == interval_ms * 1ms
   claim result.throttler.stalls.stall_after == stall_after
   claim result.throttler.stalls.max_interval == (max_interval_ms else interval_ms) * 1ms
 
@@ -231,7 +233,7 @@ pub fn Replay.finish(take self) -> Transcript {
   claim is_full_account(
     result.lines,
     old @played,
-    old @throttler.pacer.interval,
+    old @throttler.pacer.interval(),
     old @throttler.stalls.max_interval,
     end,
   )
