@@ -34,7 +34,10 @@ pub type StallEnding = stalls.StallEnding
 pub type StallChange = stalls.StallChange
 pub type Notice = stalls.Notice
 
-const max_interval_limit = 100_000_000_000_000ms
+// The most that `max_interval` may be, which is about 3,000 years. It's the command's limit on
+// times and intervals too, and is a plain number so that the command's messages can give it.
+internal const max_interval_ms = 100_000_000_000_000
+const max_interval_limit = max_interval_ms * 1ms
 
 // It holds the waiting requests' tokens, so it can't be discarded. End it with `close`.
 // The command can read its fields, so that the replay's claims can build on the ones here.

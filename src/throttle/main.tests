@@ -42,6 +42,11 @@ test "a missing file or a bad interval exits with 2" with scenarios {
   }
 }
 
+test "an interval that's out of range is told the range" with scenarios {
+  expect run_on(call, "-i 0").stderr
+    == "throttle: --interval must be 1 to 100000000000000 (see --help)\n"
+}
+
 test "a bad stall setting exits with 2, and says why" with scenarios {
   for (settings, reason) in [
     ("--stall-after 0", "--stall-after"),

@@ -1,8 +1,10 @@
 // Reads the lines of a recorded trace.
 import /ids { StreamId, ViewerId }
+import /throttler { max_interval_ms }
 
-// About 3,000 years. The clock holds a time of this size plus an interval of this size exactly.
-pub const max_ms = 100_000_000_000_000
+// A time or an interval may be as large as the library's longest gap. The clock holds the sum of
+// two of those exactly.
+pub const max_ms = max_interval_ms
 
 pub type Milliseconds = Int where 0 <= it <= max_ms
 
