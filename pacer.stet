@@ -39,18 +39,20 @@ pub type Pacer {
   // Every request that was ever allowed.
   pub readonly history: ProofOnly<List<Sent>> = proof_only([]),
 }
-  claim is_spaced(@history, @interval())
+  claim is_spaced(@history, @lengths.interval)
 
   // Each open gap began with a request.
   claim every stream, began in @open { @history.has(Sent { stream, at: began }) and began <= @now }
-  claim every stream, gap in @lengths.flexible { @open.has(stream) and gap.length >= @interval() }
+  claim every stream, gap in @lengths.flexible {
+    @open.has(stream) and gap.length >= @lengths.interval
+  }
 
   // A stream is only forgotten once its last request is a whole interval old.
   claim every sent in @history {
     if @open.get(sent.stream) is some(began) {
       sent.at <= began
     } else {
-      @now - sent.at >= @interval()
+      @now - sent.at >= @lengths.interval
     }
   }
 
@@ -95,7 +97,7 @@ fn time_of(micros: Int) -> MonotonicTime? {
 
 // The length of the stream's open gap. Claims check GapLengths by this, so it's stated apart.
 pub spec fn Pacer.gap(self, stream: StreamId) -> Duration {
-  if @lengths.flexible.get(stream) is some(gap) { gap.length } else { @interval() }
+  if @lengths.flexible.get(stream) is some(gap) { gap.length } else { @lengths.interval }
 }
 
 // No two requests for the same stream are less than one interval apart.
@@ -140,7 +142,7 @@ pub fn Pacer.advance(edit self, now: MonotonicTime) {
 // Returns whether a request for this stream may go upstream now, and if so opens its gap. That's
 // a flexible one if it's given a length, and otherwise a fixed one.
 pub fn Pacer.try_send(edit self, stream: StreamId, flexible_length: Duration? = none) -> Bool {
-  proved require (flexible_length else @interval()) >= @interval()
+  proved require (flexible_length else @lengths.interval) >= @lengths.interval
   claim never panics
   claim result == not (old @open).has(stream)
   claim @history == if result { old @history + [Sent { stream, at: @now }] } else { old @history }
@@ -156,7 +158,7 @@ pub fn Pacer.try_send(edit self, stream: StreamId, flexible_length: Duration? = 
   if @open.has(stream) { return false }
   @open[stream] = @now
   slot = Slot {
-    end: end_in_micros(@now, flexible_length else @interval()),
+    end: end_in_micros(@now, flexible_length else @lengths.interval),
     began: @now,
     turn: @turns,
     stream,
@@ -178,21 +180,21 @@ pub fn Pacer.try_send(edit self, stream: StreamId, flexible_length: Duration? = 
 pub fn Pacer.cut_short(edit self, stream: StreamId) {
   proved require @lengths.flexible.has(stream)
   claim never panics
-  claim @gap(stream) == @interval()
+  claim @gap(stream) == @lengths.interval
   claim @open.get(stream)
-    == if @now - old @open[stream] >= @interval() { none } else { old @open.get(stream) }
+    == if @now - old @open[stream] >= @lengths.interval { none } else { old @open.get(stream) }
   claim every s: StreamId { s == stream or @is_same_for(old self, s) }
 
   began = @open[stream]
   FlexibleGap { length, turn } = @lengths.flexible[stream]
   slot = Slot { end: end_in_micros(began, length), began, turn, stream }
   @timetable.remove_flexible(slot)
-  if @now - began >= @interval() {
+  if @now - began >= @lengths.interval {
     @open.swap_remove(stream)
     @lengths.flexible.swap_remove(stream)
   } else {
-    @lengths.flexible[stream].length = @interval()
-    @timetable.add_flexible(Slot { ..slot, end: end_in_micros(began, @interval()) })
+    @lengths.flexible[stream].length = @lengths.interval
+    @timetable.add_flexible(Slot { ..slot, end: end_in_micros(began, @lengths.interval) })
   }
 }
 
