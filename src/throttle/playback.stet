@@ -9,39 +9,27 @@ import ./transcript { Transcript, has_printed, output_of }
 
 pub data BadLine { number: Size, problem: trace.Problem }
 
+// A trace counts as cut off if its last line is an event with no LF.
+type TraceEnd = clean | cut_off(line_number: Size)
+
 // The entries that have been read, in order.
 spec fn entries_read() -> [trace.Entry] {
   trace.parse_line.calls.filter_map(call => call.result else none)
 }
 
+// A replay finishes at its throttler's time, so this is what dates the carried lines at the trace's
+// last event. It can't be a claim on Replay, whose ticks move that time on between events.
 spec fn is_at_last_event(replay: Replay) -> Bool {
   replay.throttler.now() == account.last_event_time(replay.played)
 }
 
 // The last line that was read is an event with no LF.
-spec fn has_unended_event() -> Bool {
+spec fn is_cut_off() -> Bool {
   last Splitter.line returned line and not line.has_lf and last trace.parse_line returned some(_)
 }
 
-// Returns whether the line is an event.
-fn play_line(edit replay: Replay, line: [u8]) -> Bool {
-  claim trace.parse_line(line) called
-  claim has_printed(old replay.lines(), replay.lines())
-  claim if succeeds {
-    trace.parse_line never failed and replay.played == old replay.played + entries_read()
-  }
-
-  claim if is_at_last_event(old replay) { is_at_last_event(replay) }
-  claim if succeeds { result == last trace.parse_line returned some(_) }
-
-  entry = trace.parse_line(line) else return false
-  replay.play(entry)
-  true
-}
-
-// Reads a line at a time, so that a trace needn't fit in memory. It returns the number of the last
-// line if that may have been cut off.
-fn play_lines(edit replay: Replay, take input: io.Reader) -> Size? {
+// Plays every line of the input, and returns how the trace ended.
+fn play_to_end(edit replay: Replay, take input: io.Reader) -> TraceEnd {
   claim has_printed(old replay.lines(), replay.lines())
   claim replay.throttler.pacer.interval() == old replay.throttler.pacer.interval()
   claim replay.throttler.stalls.max_interval == old replay.throttler.stalls.max_interval
@@ -61,22 +49,31 @@ fn play_lines(edit replay: Replay, take input: io.Reader) -> Size? {
   }
 
   claim if succeeds {
-    last Splitter.advance returned false and (result is not none) == has_unended_event()
+    last Splitter.advance returned false and (result is :cut_off(_)) == is_cut_off()
   }
 
-  var lines = Splitter(input), cut_off: Size? = none
+  var lines = Splitter(input), end = TraceEnd.clean
   while lines.advance() {
+    // The proof is much slower without these.
+    invariant replay.played == old replay.played + entries_read()
+    invariant (end is :cut_off(_)) == is_cut_off()
+
     line = lines.line()
-    is_event = play_line(edit replay, line.bytes) catch trace.Problem(problem) {
+    end = :clean
+    {
+      if trace.parse_line(line.bytes) is some(entry) {
+        replay.play(entry)
+        if not line.has_lf { end = :cut_off(line.number) }
+      }
+    } catch trace.Problem(problem) {
       fail BadLine { number: line.number, problem }
     }
-
-    cut_off = if is_event and not line.has_lf { line.number } else { none }
   }
 
-  cut_off
+  end
 }
 
+// Prints the report of the trace that the options name, and then a warning if it was cut off.
 pub fn replay_trace(options: Options) -> Transcript {
   claim if succeeds {
     io.printed() == output_of(result.lines)
@@ -102,17 +99,17 @@ pub fn replay_trace(options: Options) -> Transcript {
   claim never uses Stdout except [Replay.play, Replay.finish]
 
   // A replay that finishes warns exactly when its last line is an event with no LF.
-  claim Log.line.calls.size == if succeeds and has_unended_event() { 1 } else { 0 }
+  claim Log.line.calls.size == if succeeds and is_cut_off() { 1 } else { 0 }
 
   input = io.reader_or_stdin(options.trace?.path())
   var replay = Replay(options.interval, options.stall_after, options.max_interval)
-  cut_off = play_lines(edit replay, input) catch failure {
+  end = play_to_end(edit replay, input) catch failure {
     replay.abandon()
     fail failure
   }
 
   transcript = replay.finish()
-  if cut_off is some(number) {
+  if end is :cut_off(number) {
     Log.line("throttle: line {number}: warning: no line ending, so the trace may have been cut off")
   }
 
