@@ -161,6 +161,25 @@ pub proof fn same_new_reports(before: [Line], middle: [Line], after: [Line]) {
   claim reports_in(added(before, after)) == reports_in(added(before, middle))
 }
 
+// Lines that tell of an event still do once its notices have been printed after them.
+pub proof fn still_tells_of(
+  before: [Line],
+  middle: [Line],
+  after: [Line],
+  waiting: Waitlist,
+  left: Waitlist,
+  event: Event,
+  now: MonotonicTime,
+) {
+  require before.is_prefix_of(middle) and middle.is_prefix_of(after)
+  require every line in added(middle, after) { line is :notice(_) }
+  require tells_of(added(before, middle), waiting, left, event, now)
+
+  claim tells_of(added(before, after), waiting, left, event, now)
+
+  same_new_reports(before, middle, after)
+}
+
 // How the counts change when the lines added to `before` are true reports with one ending.
 pub proof fn count_new_reports(
   before: [Line],

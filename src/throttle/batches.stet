@@ -93,8 +93,9 @@ pub proof fn stall_notices_are_in_order(
 
 pub fn print_notices(edit output: Transcript, take notices: List<Notice>) {
   claim has_printed(old output.lines, output.lines)
-  claim every line in added(old output.lines, output.lines) { line is :notice(_) }
   claim output.lines == old output.lines + (old notices).map(notice => Line.notice(notice))
+
+  // These follow from the exact lines, but the replay's proofs fail unless they're spelled out.
   claim notices_in(output.lines) == notices_in(old output.lines) + old notices
   claim reports_in(output.lines) == reports_in(old output.lines)
   claim sends_in(output.lines) == sends_in(old output.lines)

@@ -3,7 +3,7 @@
 import ./account {
   after_event, ask_count, asks_in, asks_reported, asks_waiting, count_ended, count_new_reports,
   ending_by, gap_ends_are_later, is_full_account, is_longest_wait_first, rides_at_gap_end,
-  same_new_reports, tells_of,
+  same_new_reports, still_tells_of, tells_of,
 }
 import ./batches {
   print_carried, print_notices, print_reports, print_sends, print_verdict,
@@ -120,10 +120,14 @@ pub fn Replay.play(edit self, entry: Entry) {
   @tick_until(now)
   spec ticked = @lines()
   @apply(entry, now)
+
+  // The ticks print no reports, so the new ones are all the event's.
   prove added(old @lines(), @lines()) == added(old @lines(), ticked) + added(ticked, @lines())
   prove reports_in(added(old @lines(), ticked)) == []
 }
 
+// Passes an event to the throttler, and prints what comes of it. Its claims repeat those of `play`,
+// whose proof rests on them.
 fn Replay.apply(edit self, entry: Entry, now: MonotonicTime) {
   proved require now >= @throttler.now() and now == origin + entry.at * 1ms
   proved require every s, began in @throttler.pacer.open { now - began < @throttler.pacer.gap(s) }
@@ -152,24 +156,21 @@ fn Replay.apply(edit self, entry: Entry, now: MonotonicTime) {
   }
 
   spec reported = @transcript.lines
-  prove tells_of(
-    added(old @transcript.lines, reported),
-    old @throttler.waitlist,
-    @throttler.waitlist,
-    entry.event,
-    now,
-  )
   print_notices(edit @transcript, @throttler.take_notices())
-  proof same_new_reports(old @transcript.lines, reported, @transcript.lines)
   @played = proof_only(@played + [entry])
 
-  prove tells_of(
-    added(old @transcript.lines, @transcript.lines),
+  // The lines up to `reported` tell of the event, and the notices after them don't change that.
+  proof still_tells_of(
+    old @transcript.lines,
+    reported,
+    @transcript.lines,
     old @throttler.waitlist,
     @throttler.waitlist,
     entry.event,
     now,
   )
+
+  // So the counts in Replay's claims still add up.
   proof count_new_reports(
     old @transcript.lines,
     @transcript.lines,
@@ -179,10 +180,9 @@ fn Replay.apply(edit self, entry: Entry, now: MonotonicTime) {
   )
 }
 
-// Makes each tick that's due by `now`.
+// Makes each tick that's due by `now`. main.stet claims that every one is exactly on time.
 fn Replay.tick_until(edit self, now: MonotonicTime) {
   proved require now >= @throttler.now() and fits_a_trace(now - origin)
-  claim before Throttler.tick(throttler, at) { throttler.next_tick() == at }
   claim @throttler.now() <= now
   claim every s, began in @throttler.pacer.open { now - began < @throttler.pacer.gap(s) }
   claim identical(@throttler.waitlist, old @throttler.waitlist) and @played == old @played
@@ -256,20 +256,17 @@ pub fn Replay.finish(take self) -> Transcript {
 
   print_carried(edit output, closing, now)
   spec reported = output.lines
-  spec last_notices = closing.notices
   print_notices(edit output, closing.notices)
-  spec body = output.lines
-  proof same_new_reports(old @lines(), reported, body)
   output.print(:total(summary))
-  proof same_new_reports(old @lines(), body, output.lines)
-  prove notices_in(output.lines) == old @throttler.stalls.taken + last_notices
-  prove stalls_in(output.lines) == stalls_in(old @lines())
-  prove every line in output.lines {
-    if line is :carried(_, _) { added(old @lines(), reported).has(line) }
-  }
 
+  // The only new reports are the carried ones, which end at `reported`.
+  proof same_new_reports(old @lines(), reported, output.lines)
+
+  // Each of those rides upstream at the end of its gap, which is after the trace's end.
   prove rides_at_gap_end(output.lines, old @throttler.pacer)
   proof gap_ends_are_later(output.lines, old @throttler.pacer, old @throttler.stalls.max_interval)
+
+  // They account for every ask that was still waiting, so the totals add up.
   proof count_new_reports(old @lines(), output.lines, old @throttler.waitlist, :carried, now)
   output
 }
