@@ -1,11 +1,7 @@
 #!/bin/sh
 # Runs long traces through the built program, $PROGRAM. If a call's work grew with the number of
 # streams or viewers, these would take many minutes.
-set -eu
-
-scratch=$(mktemp -d)
-trap 'rm -rf "$scratch"' EXIT
-cd "$scratch"
+. test/helpers.sh
 
 expect_totals() {
   totals=$(tail -n 1 out)

@@ -1,23 +1,17 @@
 #!/bin/sh
-# Uses the library as a forwarder's author would, by adding it to a project of their own.
-set -eu
+# Checks the library's interface from another project: that its public names and types are there, and
+# that a forwarder can prove its guards. forwarder.sh covers the calls in README.md's examples.
+. test/helpers.sh
 
-library=$PWD
-scratch=$(mktemp -d)
-trap 'rm -rf "$scratch"' EXIT
-cd "$scratch"
+start_forwarder_project
 
-stet new . tool empty > /dev/null
-stet add "$library" media/throttler
-
-# This names the parts of the interface that README.md's examples don't. forwarder.sh runs those.
-cat > src/rest.stet <<'END'
+cat > src/main.stet <<'END'
 import media/throttler {
   Closing, Ending, Handover, Interval, Report, StallAfter, StallChange, StallEnding, StreamId,
   Throttler, Totals, Verdict, ViewerId,
 }
 
-pub fn use_the_rest(interval: Interval, start: MonotonicTime) {
+fn name_request_types(interval: Interval, start: MonotonicTime) {
   camera = StreamId("camera")
   var throttler = Throttler(interval)
   verdict: Verdict = throttler.request(camera, ViewerId("ann"), start)
@@ -36,7 +30,7 @@ pub fn use_the_rest(interval: Interval, start: MonotonicTime) {
   Totals { received: _, answered: _, dropped: _, repeats: _ } = totals
 }
 
-pub fn use_stalls(stall_after: StallAfter, start: MonotonicTime) {
+fn name_stall_types(stall_after: StallAfter, start: MonotonicTime) {
   var throttler = Throttler(100ms, stall_after)
   _ = throttler.request(StreamId("camera"), ViewerId("ann"), start)
   _ = throttler.tick(start + 100ms)
@@ -44,14 +38,10 @@ pub fn use_stalls(stall_after: StallAfter, start: MonotonicTime) {
   change: StallChange = closing.notices[1].change
   Console.print("unresolved: {change == :ended(StallEnding.unresolved, 5ms)}")
 }
-END
-
-cat > src/main.stet <<'END'
-import ./rest
 
 fn main() {
-  rest.use_the_rest(100ms, Clock.monotonic())
-  rest.use_stalls(1, Clock.monotonic())
+  name_request_types(100ms, Clock.monotonic())
+  name_stall_types(1, Clock.monotonic())
 }
 END
 
@@ -66,7 +56,6 @@ stet run src/main.stet > out
 diff expected out
 
 # A forwarder without stalls that proves its guards has nothing to prove about stalls.
-rm src/rest.stet
 cat > src/main.stet <<'END'
 must only panic explicitly
 
