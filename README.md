@@ -175,11 +175,19 @@ are fine, and the library's names aren't restricted. Names are compared byte for
 the library, so those that only look alike are different names.
 
 A log from a forwarder that crashed, or is still running, often stops in mid-line. If a replay
-finishes, and its last line is an event with no LF, that line is replayed like any other, and this
-goes to standard error:
-```text
-throttle: line N: warning: no line ending, so the trace may have been cut off
+finishes, and its last line is an event with no LF, that line is replayed like any other, and a
+warning goes to standard error.
+
+```sh
+printf '0 request camera ann\n50 keyframe cam' | tmp/throttle --interval 100
 ```
+```text
+0 upstream camera
+50 carried camera ann, waited 50 ms, rides upstream at 100
+total: 1 received, 0 answered, 0 dropped, 1 carried, 0 repeated, 1 upstream
+throttle: line 2: warning: no line ending, so the trace may have been cut off
+```
+
 A trace that's cut off between lines gives no warning. A file is read only as far as it reached when
 it was opened, and mustn't be overwritten meanwhile.
 
@@ -204,8 +212,25 @@ total: 1 received, 1 answered, 0 dropped, 0 carried, 0 repeated, 5 upstream, 1 s
 
 A stall is `deserted` if its last waiting viewer leaves, and `unresolved` if the trace ends.
 
-A `reconnect` prints no line of its own, and works as it does in the library. With
-`950 reconnect camera` in the trace above, `950 upstream camera` would follow the one at 800.
+A `reconnect` prints no line of its own, and works as it does in the library. Here it brings the
+upstream request at 950.
+
+```sh
+printf '0 request camera ann\n950 reconnect camera\n1000 keyframe camera\n' |
+  tmp/throttle --interval 100 --stall-after 2 --max-interval 500
+```
+```text
+0 upstream camera
+100 upstream camera
+200 stalled camera, 1 waiting
+200 upstream camera
+400 upstream camera
+800 upstream camera
+950 upstream camera
+1000 answered camera ann, waited 1000 ms
+1000 recovered camera, stalled 800 ms
+total: 1 received, 1 answered, 0 dropped, 0 carried, 0 repeated, 6 upstream, 1 stalled
+```
 
 ## What's proved
 Each upstream request opens a *gap* for its stream, during which that stream isn't asked for again.
