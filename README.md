@@ -11,7 +11,23 @@ tells you what to send. Its calls are in throttler.stet. To use it, run
 `stet add THIS_FOLDER media/throttler` in your own project, with any scope in place of `media`.
 
 ```stet
+import tasks
 import media/throttler { Notice, Report, StreamId, Throttler, ViewerId }
+
+// This stands in for a forwarder's event loop.
+fn main() {
+  camera = StreamId("camera")
+  var throttler = start()
+  on_request(edit throttler, camera, ViewerId("ann"))
+  on_request(edit throttler, camera, ViewerId("bob"))
+  on_leave(edit throttler, ViewerId("bob"))
+
+  if time_to_tick(throttler) is some(left) { _ = tasks.sleep(left) }
+  on_timer(edit throttler)
+  on_keyframe(edit throttler, camera)
+  on_request(edit throttler, camera, ViewerId("cy"))
+  shut_down(throttler)
+}
 
 // A forwarder makes one throttler, and calls a handler below for each thing that happens.
 fn start() -> Throttler { Throttler(100ms) }
@@ -50,9 +66,20 @@ fn ask(stream: StreamId) { Console.print("ask {stream}") }
 
 fn show_reports(reports: [Report]) {
   for report in reports {
-    Console.print("{report.viewer} was {report.ending.name} after {report.waited}")
+    Console.print("{report.viewer} was {report.ending.name} after {report.waited.ms()}ms")
   }
 }
+```
+
+Save that as src/main.stet, and `stet run src/main.stet` prints these lines. It uses the real clock,
+so the waits may be a little longer.
+
+```text
+ask camera
+bob was dropped after 0ms
+ask camera
+ann was answered after 100ms
+cy was carried after 0ms
 ```
 
 **Every call that takes a time needs the present time.** That's `request`, `keyframe`, `leave`,
