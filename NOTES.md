@@ -30,12 +30,6 @@ None.
 These are the ones that neither SPEC.md nor README.md gives.
 
 ### Requests and gaps
-- Riding upstream doesn't end a wait. A request is `carried` only if it's still waiting when the
-  throttler is closed or the trace ends.
-- A waiting viewer's second ask is a repeat. It isn't counted as received, and the wait runs from
-  the first ask.
-- A viewer counts once for each stream that it waits on.
-- A new throttler knows nothing of a closed one's gaps or stalls.
 - A keyframe, a departure or a reconnect that nobody was waiting for is ignored, and isn't
   remembered. So a keyframe answers only earlier requests, and a viewer who left may ask again.
 - A request may go exactly when its stream's gap ends. A keyframe or a departure never makes a gap

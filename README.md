@@ -1,14 +1,46 @@
 # Keyframe request throttler
 
-A library for a media forwarder. It merges many viewers' keyframe requests, sends at most one
-upstream per stream per interval, and reports how each request ended. It can also report a stream
-that has stalled, and ask for it less often until its sender reconnects. The `throttle` command
-replays a recorded trace through it, and shows how long each viewer waited.
+When a viewer loses video packets, it asks for a fresh keyframe. A media forwarder with hundreds of
+viewers can't pass every such request upstream, or the sender would emit nothing but keyframes. This
+library merges the requests, so that each stream's sender is asked at most once in each interval,
+and it reports how every request ended. It can also report a stream that has stalled, and ask for it
+less often until its sender reconnects.
+
+The `throttle` command replays a recorded trace through the library, and shows how long each viewer
+waited.
+
+## How it works
+Each request that goes upstream opens a **gap** for its stream, during which that stream isn't asked
+for again. A gap is normally one interval long. Viewers who ask during it are **held**, and if
+anyone is still waiting when it ends, the stream is asked for again. Your timer makes that happen,
+by a call named `tick`.
+
+A viewer's request waits until it ends in one of three ways.
+- It's **answered** when a keyframe arrives on its stream.
+- It's **dropped** when its viewer leaves.
+- It's **carried** if it's still waiting when you close the throttler, or when a trace ends. It then
+  rides on its stream's next upstream request, which is left to you.
+
+A viewer who asks again while waiting makes a **repeat**. That isn't counted as another request
+received, and the wait still runs from the first ask. A viewer counts once for each stream that it
+waits on.
 
 ## The library
-It reads no clock and sends nothing. You pass in the present time, from `Clock.monotonic()`, and it
-tells you what to send. Its calls are in throttler.stet. To use it, run
-`stet add THIS_FOLDER media/throttler` in your own project, with any scope in place of `media`.
+The library reads no clock and sends nothing. You pass in the present time, and it tells you what to
+send. Its calls are in throttler.stet, and `stet doc throttler.stet --code` prints them without
+their claims.
+
+To try it, make a project and add the library. THIS_FOLDER is the path of the folder that holds this
+page, and any scope will do in place of `media`.
+
+```sh
+stet new forwarder tool empty
+cd forwarder
+stet add THIS_FOLDER media/throttler
+```
+
+In this forwarder, Ann and Bob ask for the camera, and Bob leaves. The sender has to be asked twice
+before Ann gets her keyframe, and Cy asks just before the forwarder shuts down.
 
 ```stet
 import tasks
@@ -82,32 +114,37 @@ ann was answered after 100ms
 cy was carried after 0ms
 ```
 
-**Every call that takes a time needs the present time.** That's `request`, `keyframe`, `leave`,
-`reconnect`, `tick` and both ways of closing. Read the clock just before the call, and after taking
-any lock on the throttler, and then send what it says at once. `next_tick()` is only for setting
-your timer. Don't pass its time to `tick`, and don't pass the time at which a packet arrived.
-- A time that's already past starts the interval too soon, so the sender is asked too often. If a
-  timer that's due at 100 ms fires at 190, `tick(due)` sends at 190 and 200, not 190 and 290.
+You can read the counts at any time, by `waiting()`, `waiting_on(stream)` and `totals()`.
+
+### Clocks and timers
+**Every call that takes a time needs the present time,** from `Clock.monotonic()`. Those calls are
+`request`, `keyframe`, `leave`, `reconnect`, `tick` and both ways of closing. Read the clock just
+before the call, and after taking any lock on the throttler, and then send what it says at once.
+
+`next_tick()` is only for setting your timer. Any call may change it, so read it again after each.
+Don't pass its time to `tick`, and don't pass the time at which a packet arrived, for two reasons.
+- A time that's already past starts the gap too soon, so the sender is asked too often. If a timer
+  that's due at 100 ms fires at 190, `tick(due)` sends at 190 and 200, not 190 and 290.
 - A time that's earlier than the last call's is a panic, and the waiting requests go unreported.
   `tick(due)` does that whenever another event is handled ahead of an overdue timer.
 
 A `tick` that's given the present time is safe however late or early it is.
 
-Any call may change `next_tick()`, so read it again after each. `waiting()`, `waiting_on(stream)`
-and `totals()` give the counts.
-
-Nothing is sent for a carried request unless you send it. Ask for its stream one interval after its
-time in `handover.last_sent`, and for no stream that's listed there any sooner. With stalls on,
+### Closing
+Nothing is sent for a carried request unless you send it, and a new throttler knows nothing of a
+closed one's gaps or stalls. So ask for a carried request's stream one interval after its time in
+`handover.last_sent`, and don't ask any sooner for any stream that's listed there. With stalls on,
 `closing.due(stream)` gives the time.
 
 ### Stalls
-Stalls are off unless you pass `stall_after`, from 1 to 1,000,000. A stream then stalls when that
-many upstream requests have gone unanswered. It stays stalled until a keyframe comes, its last
-waiting viewer leaves or you close the throttler. Meanwhile each gap between its requests is twice
-the last, up to `max_interval`. That runs from the interval, which is its default, to 10^14 ms.
+Stalls are off unless you pass `stall_after`, which runs from 1 to 1,000,000. A stream then
+**stalls** if a gap ends with someone waiting, after that many upstream requests have gone
+unanswered. It's still asked for, but it **backs off**, which means that each gap is twice the last,
+up to `max_interval`. That setting runs from the interval, which is its default, to 10^14 ms.
 
-The count toward a stall starts over whenever nobody waits, so viewers who keep leaving and
-returning can hide a dead sender.
+A stall ends as **recovered** when a keyframe comes, as **deserted** when its last waiting viewer
+leaves, or as **unresolved** when you close the throttler. You get a **notice** when a stall begins,
+and another when it ends. To print them, add these handlers to the forwarder above.
 
 ```stet
 fn start_with_stalls() -> Throttler { Throttler(100ms, stall_after: 2, max_interval: 500ms) }
@@ -138,9 +175,12 @@ fn show_notice(notice: Notice) {
 }
 ```
 
-Notices are kept until you take them, and `is_stalled(stream)` says whether one is stalled now.
+Notices are kept until you take them, and `is_stalled(stream)` says whether a stream is stalled now.
 `close_with_stalls` works with stalls off too, so a forwarder that makes them a setting can always
 call it.
+
+The count toward a stall starts over whenever nobody waits, so viewers who keep leaving and
+returning can hide a dead sender.
 
 ### Reconnects
 Call `reconnect` when a stream's sender has a new connection, with stalls on or off. If anyone waits
@@ -163,8 +203,8 @@ So a sender that keeps reconnecting is asked as often as once an interval. One t
 reconnected may be reported as stalled before it's asked.
 
 ## The command
-Build it with `stet build src/throttle/main.stet -o tmp/throttle`. It reads the file that you name,
-or else standard input.
+Build the command in this folder, with `stet build src/throttle/main.stet -o tmp/throttle`. It reads
+the trace from the file that you name, or else from standard input, and prints a report.
 
 ```sh
 tmp/throttle --interval 100 <<'END'
@@ -187,39 +227,17 @@ END
 total: 3 received, 1 answered, 1 dropped, 1 carried, 1 repeated, 2 upstream
 ```
 
-Each line is `TIME request STREAM VIEWER`, `TIME keyframe STREAM`, `TIME leave VIEWER` or
+Each line of a trace is `TIME request STREAM VIEWER`, `TIME keyframe STREAM`, `TIME leave VIEWER` or
 `TIME reconnect STREAM`. Blank lines and lines that begin with `#` are skipped. The times and the
 interval are whole milliseconds, up to 10^14, and the times can't go backward. A request that's
-still waiting at the last event is `carried`. The exit code is 1 for a bad line, and 2 for a bad
-option or an unreadable file. It's 101 if the report couldn't be written, as on a full disk, and 141
-if its reader went away.
+still waiting at the last event is `carried`.
 
-A replay prints every upstream request, so one stray, huge time can print billions of lines.
+The exit code is 1 for a bad line, and 2 for a bad option or an unreadable file. It's 101 if the
+report couldn't be written, as on a full disk, and 141 if its reader went away.
 
-A line is bad if a name in it has a special space, as pasted text can. Those are U+00A0, U+1680,
-U+2000 to U+200B, U+202F, U+205F, U+2060, U+3000 and U+FEFF. The joiners that Persian and emoji need
-are fine, and the library's names aren't restricted. Names are compared byte for byte, here and in
-the library, so those that only look alike are different names.
-
-A log from a forwarder that crashed, or is still running, often stops in mid-line. If a replay
-finishes, and its last line is an event with no LF, that line is replayed like any other, and a
-warning goes to standard error.
-
-```sh
-printf '0 request camera ann\n50 keyframe cam' | tmp/throttle --interval 100
-```
-```text
-0 upstream camera
-50 carried camera ann, waited 50 ms, rides upstream at 100
-total: 1 received, 0 answered, 0 dropped, 1 carried, 0 repeated, 1 upstream
-throttle: line 2: warning: no line ending, so the trace may have been cut off
-```
-
-A trace that's cut off between lines gives no warning. A file is read only as far as it reached when
-it was opened, and mustn't be overwritten meanwhile.
-
+### Stalls and reconnects
 `--stall-after N` turns stalls on, and `--max-interval MS` lets a stalled stream's gap grow. They
-have the same limits as in the library.
+have the same limits as in the library. A stall that lasts to the trace's end is `unresolved`.
 
 ```sh
 printf '0 request camera ann\n1000 keyframe camera\n' |
@@ -236,8 +254,6 @@ printf '0 request camera ann\n1000 keyframe camera\n' |
 1000 recovered camera, stalled 800 ms
 total: 1 received, 1 answered, 0 dropped, 0 carried, 0 repeated, 5 upstream, 1 stalled
 ```
-
-A stall is `deserted` if its last waiting viewer leaves, and `unresolved` if the trace ends.
 
 A `reconnect` prints no line of its own, and works as it does in the library. Here it brings the
 upstream request at 950.
@@ -259,91 +275,131 @@ printf '0 request camera ann\n950 reconnect camera\n1000 keyframe camera\n' |
 total: 1 received, 1 answered, 0 dropped, 0 carried, 0 repeated, 6 upstream, 1 stalled
 ```
 
-## What's proved
-Each upstream request opens a *gap* for its stream, during which that stream isn't asked for again.
+### Traces to watch out for
+A log from a forwarder that crashed, or is still running, often stops in mid-line. If a replay
+finishes, and its last line is an event with no line feed (LF), that line is replayed like any
+other, and a warning goes to standard error.
 
-These hold for one throttler, through any sequence of calls that return:
-- It never says to send two requests for the same stream less than one interval apart.
-- A request waits until it's reported, and is reported only once, with the time since its first ask
-  and the number of times that its viewer asked again.
-- A keyframe answers everyone who waits on its stream, and nobody else. A departure drops all of
-  that viewer's requests, and no others. Closing reports all the rest as carried.
-- The stall settings play no part in how or when a request ends.
-- After a `tick`, every stream that has a waiting viewer was asked for less than an interval ago, or
-  less than the maximum if it's stalled. `tick` asks for exactly the streams whose gaps have ended
-  and that someone waits on.
-- A stream stalls exactly when a `tick` asks for it after `stall_after` upstream requests have gone
-  unanswered. Once nobody waits on it, that count starts over, and only then does its stall end.
-- Each stall has one notice when it begins, with the number waiting, and one when it ends, with how
-  it ended and how long it lasted. Each notice is returned once, and closing ends every stall.
-- A gap is one interval long, unless its stream is stalled. Then each is twice the last, up to the
-  maximum. A viewer's request never changes an open gap. `Closing.due` is the end of a stream's gap.
-- When a stall ends, its gap shrinks to one interval. If that's already over, the next request goes
-  at once.
-- When a stalled stream reconnects, it's asked for at once if an interval has passed since its last
-  upstream request. If it's too soon, or the stream isn't stalled, any waiting viewers are left to
-  the `tick` that's due at the end of that interval.
-- A reconnect starts a stalled stream's back-off over. The gap after the request that it brings is
-  two intervals, and later ones double again, all up to the maximum.
-- A reconnect sends nothing if nobody waits. It changes no wait, no stall and no count toward one,
-  and nothing for any other stream.
-- `next_tick` is exactly when the next gap ends. After a `tick` it's later than that `tick`, or
-  none, so a timer that follows it never spins.
-- Each time that you pass is recorded, and the next is checked against it. No wait is negative.
-- The number of waiting viewers equals the requests received, minus those answered and dropped.
-  Closing reports that many. NOTES.md says how a repeated ask is counted.
-- `request`, `keyframe`, `leave`, `reconnect`, `tick`, `take_notices` and both ways of closing never
-  panic, except by the run-time checks below. So no request is turned away.
+```sh
+printf '0 request camera ann\n50 keyframe cam' | tmp/throttle --interval 100
+```
+```text
+0 upstream camera
+50 carried camera ann, waited 50 ms, rides upstream at 100
+total: 1 received, 0 answered, 0 dropped, 1 carried, 0 repeated, 1 upstream
+throttle: line 2: warning: no line ending, so the trace may have been cut off
+```
 
-Passing the present time, calling `tick` on time, taking the notices, and sending what you're told
-to when you're told to, is up to you.
+A trace that's cut off between lines gives no warning. A file is read only as far as it reached when
+it was opened, and mustn't be overwritten meanwhile.
 
-These hold for the command's output, given the entries that it read from the trace. Its
-rules are in src/throttle/account.stet, and its format is in transcript.stet beside that.
-- Each upstream request that the throttler allows is printed once, in order, and no other is. Two
-  for the same stream are at least the interval apart.
-- It ticks exactly when each gap ends, ahead of an event at that time. Each tick moves the time
-  forward.
-- Each `reconnect` is passed to the throttler, with its stream and its time.
-- When a replay finishes, each request has had exactly one line, with its true ending, time, wait
-  and number of asks. Every `request` in the trace is counted in one such line. Requests that end
-  together come longest wait first.
-- Each notice that the throttler gives during the trace is printed once, in order. When a replay
-  finishes, every `stalled` line has been followed by one line that ends that stall, with its
-  length.
-- The last line's totals count the lines above it. Received is answered plus dropped plus carried,
-  and received plus repeated is the number of `request`s in the trace.
-- "rides upstream at" is later than the trace's last event, and is the end of that stream's present
-  gap. That's from one interval to the maximum after an upstream request that was printed for it.
-- A line that's refused, as malformed or out of order, stops the replay with no carried lines or
-  totals. Once the options are read, and unless output is lost, the exit code is 0 exactly when the
-  replay finished.
-- It opens the trace that you named, and parses every line that it reads, up to the end or to the
-  first that's refused.
-- It warns once if it finishes and the last line that it read is an event with no LF, and otherwise
-  never. Telling whether a line had an LF is only tested.
-- No trace makes it give the throttler a time that runs backward.
+A replay prints every upstream request, so one stray, huge time can print billions of lines.
 
-**Checked at run time:** in the library, the interval is positive, and no call's time is earlier
-than the one before. The stall settings are within their limits, `max_interval` comes with
-`stall_after`, and plain `close` is only called with stalls off. Breaking any of those is a panic.
-So is a count that passes 2^56.
+A line is bad if a name in it has a special space, as pasted text can. Those are U+00A0, U+1680,
+U+2000 to U+200B, U+202F, U+205F, U+2060, U+3000 and U+FEFF. The joiners that Persian and emoji need
+are fine, and the library's names aren't restricted. Names are compared byte for byte, here and in
+the library, so those that only look alike are different names.
 
-**Only tested:**
-- That a forwarder made of the examples above keeps its requests an interval apart and doesn't
-  panic, whenever its timer fires. That's on a simulated clock, where sending takes no time.
-- Reading the options, splitting the trace into lines, and turning each line into an entry, skipping
-  it or refusing it. So it's only tested that a good trace is accepted, with all of its events, and
-  that a name with a special space is refused.
-- The order of requests that end together with equal waits, and of streams that are sent again
-  together. The order of stalls that end together, and where a notice's line falls among the other
-  lines. The whole output is compared with a plain model's on generated traces.
-- That the throttler gets exactly the `--interval`, `--stall-after` and `--max-interval` that you
-  gave. The proofs use the two intervals only as limits on a gap, so it's only tested that the
-  command backs off when you ask it to.
-- That the totals say `0 stalled` only with stalls on, and that a bad line leaves no `unresolved`
-  lines.
-- The error messages, the warning's words and line number, which error gets which exit code, and
-  noticing that output was lost.
-- That long traces are replayed quickly, even if 200,000 streams reconnect. That reading `next_tick`
-  or a count stays quick with many streams and viewers, and with 200,000 stalled streams.
+## What's proved of the library
+These rules hold for one throttler, through any sequence of calls that return. It's up to you to
+pass the present time, to call `tick` on time, to take the notices, and to send what you're told to
+at once.
+
+**The sender isn't flooded.** The throttler never says to send two requests for the same stream less
+than one interval apart. A viewer's request never changes an open gap.
+
+**No request is lost.** A request waits until it's reported, and is reported only once, with its
+true wait and its number of repeats. A keyframe answers just those who wait on its stream, a
+departure drops just that viewer's requests, and closing carries all the rest. The stall settings
+play no part in that. The number waiting always equals the requests received, minus those answered
+and dropped.
+
+**Nobody waits unheard.** A `tick` asks for exactly the streams whose gaps have ended and that
+someone waits on. After it, every stream with a waiting viewer was asked for less than an interval
+ago, or less than the maximum if it's stalled.
+
+**Your timer is set right.** `next_tick` is exactly when the next gap ends. After a `tick` it's
+later than that `tick`, or none, so a timer that follows it never spins. `Closing.due` is the end of
+a stream's gap.
+
+**Stalls are reported truly.** A stream stalls exactly when a `tick` asks for it after `stall_after`
+requests have gone unanswered. Once nobody waits, that count starts over, and only then or at the
+close does a stall end. Each stall has one notice when it begins, with the number waiting, and one
+when it ends, with its ending and its length. Each notice is returned once.
+
+**Only a stalled stream backs off.** Its gaps double up to the maximum, and any other is one
+interval long. When a stall ends, its gap shrinks to one interval, and if that's already over, the
+next request goes at once.
+
+**A reconnect gets the new connection asked.** If someone waits, the stream is asked for at once or
+by a `tick` that's due within one interval, and a back-off starts over, just as "Reconnects" says
+above. It sends nothing if nobody waits. It changes no wait, no stall and no count toward one, and
+nothing for any other stream.
+
+**No request is turned away.** `request`, `keyframe`, `leave`, `reconnect`, `tick`, `take_notices`
+and both ways of closing never panic, except by the checks below. Each time that you pass is
+recorded for those checks, so no wait is negative.
+
+### What's checked at run time
+The library panics if you break one of these rules.
+- The interval is positive, and no call's time is earlier than the one before.
+- The stall settings are within their limits, and `max_interval` comes with `stall_after`.
+- Plain `close` is only called with stalls off.
+- No count passes 2^56.
+
+## What's proved of the command
+These rules hold for the events that the command read from the trace. Turning the trace's bytes into
+those events is only tested.
+
+**The replay follows the trace.** It opens the trace that you named, and parses every line that it
+reads, up to the end or to the first that's refused. It passes on each reconnect, and never gives
+the throttler a time that runs backward. It ticks exactly when each gap ends, ahead of an event at
+that time, and each tick moves the time forward.
+
+**The report shows what the throttler did.** Each upstream request is printed once, in order, and no
+other is. Two for the same stream are at least the interval apart. Each notice that the throttler
+gives during the trace is printed once, in order.
+
+**A finished report leaves nothing out.** Each request has exactly one line, with its true ending,
+time, wait and number of asks, and those that end together come longest wait first. Each `stalled`
+line is followed by one that ends that stall, with its length. The totals count the lines above
+them. Received is answered plus dropped plus carried, and received plus repeated is the number of
+`request`s in the trace.
+
+**"Rides upstream at" is the end of that stream's gap.** It's later than the trace's last event, and
+is from one interval to the maximum after an upstream request that was printed for the stream.
+
+**A replay that stops doesn't look finished.** A line that's refused, as malformed or out of order,
+stops it with no carried lines or totals. Once the options are read, and unless output is lost, the
+exit code is 0 exactly when the replay finished. It warns once if it finishes and its last line is
+an event with no LF, and otherwise never. Telling whether a line had an LF is only tested.
+
+## What's only tested
+- The examples on this page run as shown. A forwarder made of them keeps its requests an interval
+  apart and doesn't panic, whenever its timer fires. That's tested on a simulated clock, where
+  sending takes no time.
+- The command splits a trace into lines, and reads, skips or refuses each as it should. So it's only
+  tested that a good trace is accepted, with all of its events, and that a name with a special space
+  is refused.
+- The options are read correctly, and the throttler gets exactly the ones that you gave. The proofs
+  use the two intervals only as limits on a gap, so it's only tested that the command backs off when
+  you ask it to.
+- Ties come in the order that NOTES.md gives, for equal waits, for streams that are asked for
+  together and for stalls that end together. A notice's line falls in the right place. The whole
+  report is compared with a plain model's on generated traces.
+- The totals say `0 stalled` only with stalls on, and a bad line leaves no `unresolved` lines.
+- The error messages and their exit codes are right, and so are the warning's words and line number.
+  Lost output is noticed.
+- Long traces are replayed quickly, even if 200,000 streams reconnect. Reading `next_tick` or a
+  count stays quick with many streams and viewers, and with 200,000 stalled streams.
+
+## Working on it
+SPEC.md is the owner's brief, and NOTES.md has the rules that must always hold and the finer ones.
+`stet prove --thorough` checks the proofs, and `stet test --thorough --scripts` runs all the tests.
+
+The library is in this folder. throttler.stet joins three parts: waitlist.stet holds the waiting
+requests, pacer.stet keeps the gaps, and stalls.stet decides when a stream has stalled. The rules
+for one stream's gaps and stalls are stated in stage.stet.
+
+The command is in src/throttle/. playback.stet reads the trace, replay.stet drives the throttler,
+and transcript.stet has the report's format. The rules for the report are stated in account.stet.
