@@ -14,8 +14,8 @@ start_forwarder_project() {
   stet add "$project" media/throttler
 }
 
-# readme_blocks SECTION LANGUAGE prints the code blocks of that language in one section of README.md,
-# and fails if there are none.
+# readme_blocks SECTION LANGUAGE prints the code blocks of that language in one section of
+# README.md, and fails if there are none.
 readme_blocks() {
   awk -v section="## $1" -v language="$2" '
     /^## / { in_section = ($0 == section) }

@@ -1,6 +1,6 @@
 #!/bin/sh
-# Checks the library's interface from another project: that its public names and types are there, and
-# that a forwarder can prove its guards. forwarder.sh covers the calls in README.md's examples.
+# Checks the library's interface from another project: that its public names and types are there,
+# and that a forwarder can prove its guards. forwarder.sh covers the calls in README.md's examples.
 . test/helpers.sh
 
 start_forwarder_project
